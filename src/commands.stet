@@ -1,0 +1,71 @@
+// What each command does with an open desk. Each returns the text to print.
+import cli
+import unicode
+import ./desk { Desk, Refusal }
+import ./details { Description, Details, Line, Route, Tag }
+import ./links { Folder, Id, Link }
+import ./patterns { Side }
+
+pub data NewCase {
+  description: Description,  // colour, make, kind and marks
+  tag: Tag = "",  // as much of the tag as is known, with ? for an unreadable character
+  route: Route = "",  // the airports that are known, in order, such as LIS-AMS-OSL
+  note: Line = "",  // a shelf, a name or a phone number, which isn't used for ranking
+  id: Id?,  // file it under this id, so that running the command twice files it once
+}
+
+pub NewCase is cli.Cli { description as "DESCRIPTION" }
+
+pub fn file(edit desk: Desk, side: Side, new: NewCase) -> Text {
+  id = new.id else desk.next_id(side)
+  if id.side != side { fail Refusal { reason: "{id} isn't a {side.name}'s id" } }
+  details = Details {
+    id,
+    tag: new.tag,
+    route: new.route,
+    description: new.description,
+    note: new.note,
+  }
+
+  is_repeat = desk.is_in_use(id) and desk.read(desk.find(id)) == details
+  if not is_repeat { desk.file(details) }
+  "{id}\n"
+}
+
+fn stage_text(link: Link) -> Text {
+  partner = link.partner_id() else return link.folder.name
+  "{link.folder.name} with {partner}"
+}
+
+pub fn list(desk: Desk, folder: Folder?) -> Text {
+  shown = desk.links
+    .filter(link => folder is none or folder == link.folder)
+    .sorted_by(link => (Int(link.folder), Int(link.id.side), link.id.number))
+  rows = shown.map(link => {
+    details = desk.read(link)
+    row: List<Text> = [
+      "{link.id}",
+      stage_text(link),
+      details.tag,
+      details.route,
+      details.description,
+    ]
+    row
+  })
+
+  unicode.format_table(rows, [])
+}
+
+pub fn show(desk: Desk, id: Id) -> Text {
+  link = desk.find(id)
+  details = desk.read(link)
+  rows: List<List<Text>> = [
+    ["case", "{id}"],
+    ["stage", stage_text(link)],
+    ["tag", details.tag],
+    ["route", details.route],
+    ["description", details.description],
+    ["note", details.note],
+  ]
+  unicode.format_table(rows.filter(row => not row[1].is_empty()), [])
+}
