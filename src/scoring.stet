@@ -1,0 +1,104 @@
+// How alike a bag and a claim are, out of 100.
+import ./details { Details }
+
+const route_points = 20
+const description_points = 30
+const tag_conflict_points = -25  // This doesn't rule a bag out, since bags do get new tags.
+
+// The shortest whole tag is an airline's two letters and six digits.
+const whole_tag_size = 8
+
+// One character may have been misread if this many others agree.
+const enough_to_forgive = 5
+
+// Two characters agree by chance too often to count. Six are a whole serial number.
+table points_for_agreeing(characters: Size) -> Int {
+  0..=2 => 0
+  3     => 15
+  4     => 25
+  5     => 35
+  6..=7 => 45
+  else  => 50
+}
+
+const filler_words: Set<Text> = Set.of(["a", "an", "and", "bag", "in", "of", "on", "the", "with"])
+
+table usual_word(word: Str) -> Str {
+  "gray"                   => "grey"
+  "navy"                   => "blue"
+  "rucksack" or "knapsack" => "backpack"
+  "case" or "trolley"      => "suitcase"
+  "duffle" or "holdall"    => "duffel"
+  "stroller" or "buggy"    => "pushchair"
+  else                     => word
+}
+
+// A case's details, ready to be compared with many others.
+pub type Clues { tag: Text, route: Set<Text>, words: Set<Text> }
+
+pub fn Clues.of(case: Details) -> Clues {
+  // With the legs as well as the airports, the same route scores above its return trip.
+  airports = details.airports(case.route)
+  var route = Set.of(airports)
+  for at in 1..airports.size { route.add("{airports[at - 1]}-{airports[at]}") }
+
+  var words = Set<Text>()
+  for word in details.words(case.description) {
+    singular = if word.size > 3 { word.strip_suffix("s") else word } else { word[..] }
+    if not filler_words.has(singular) { words.add(usual_word(singular)) }
+  }
+
+  Clues { tag: details.tag_characters(case.tag), route, words }
+}
+
+pub data Score { tag: Int, route: Int, description: Int }
+
+pub fn Score.total(self) -> Int { @tag + @route + @description }
+
+pub fn score(one: Clues, other: Clues) -> Score {
+  Score {
+    tag: tag_points(one.tag, other.tag),
+    route: overlap(one.route, other.route, route_points),
+    description: overlap(one.words, other.words, description_points),
+  }
+}
+
+// The part of `points` that's in proportion to the items that both sets have.
+fn overlap(one: Set<Text>, other: Set<Text>, points: Int) -> Int {
+  shared = one.count(item => other.has(item))
+  if shared == 0 { 0 } else { points * 2 * shared / (one.size + other.size) }
+}
+
+// Slides the shorter tag along the longer, and scores the place where it fits best.
+fn tag_points(one: [u8], other: [u8]) -> Int {
+  (short, long) = if one.size <= other.size { (one, other) } else { (other, one) }
+
+  // A scrap has to fit inside a whole tag, but two scraps may only overlap, or not even that.
+  overhang = if long.size >= whole_tag_size { 0 } else { short.size }
+  var best = tag_conflict_points
+  for shift in -overhang..=long.size - short.size + overhang {
+    best = max(best, fit_points(short[max(-shift, 0)..], long[max(shift, 0)..]))
+  }
+
+  best
+}
+
+// Scores two tags that are lined up at their starts.
+fn fit_points(one: [u8], other: [u8]) -> Int {
+  var agreeing = 0, differing = 0
+  for at in 0..min(one.size, other.size) {
+    (mine, theirs) = (one[at], other[at])
+
+    // A letter against a digit says nothing, since KL123456 is also written 0074123456.
+    if mine == '?' or theirs == '?' or mine.is_digit() != theirs.is_digit() { continue }
+    if mine == theirs { agreeing += 1 } else { differing += 1 }
+    if differing > 1 { return tag_conflict_points }
+  }
+
+  if differing == 0 { return points_for_agreeing(agreeing) }
+  if agreeing >= enough_to_forgive {
+    points_for_agreeing(agreeing) / 2
+  } else {
+    tag_conflict_points
+  }
+}

@@ -1,0 +1,54 @@
+import ./links { Id }
+
+fn clues(description: Str, route: Str = "") -> Clues {
+  Clues.of(Details { id: Id { side: :bag, number: 1 }, route, description })
+}
+
+test "more of a tag is better evidence" {
+  expect tag_points("0074123456", "0074123456") == 50
+  expect tag_points("KL123456", "0074123456") == 45
+  expect tag_points("12?456", "0074123456") == 35
+  expect tag_points("3456", "0074123456") == 25
+  expect tag_points("412", "0074123456") == 15
+  expect tag_points(each("56", "", "??????????"), "0074123456") == 0
+}
+
+test "one misread character halves the points, and more count against the pair" {
+  expect tag_points("0074128456", "0074123456") == 25
+  expect tag_points(each("0074128856", "3457", "4560", "AF123456"), "KL123456") == -25
+}
+
+test "two scraps may overlap, and never conflict" {
+  expect tag_points("1234", "23456") == 15
+  expect tag_points("1234", "9999") == 0
+}
+
+test "a route scores by its airports and legs" {
+  points = ["LIS-AMS-OSL", "AMS-OSL", "OSL-AMS-LIS", "osl", "JFK", ""].map(route => {
+    score(clues("x", route), clues("x", "LIS-AMS-OSL")).route
+  })
+
+  expect points == [20, 15, 12, 6, 0, 0]
+}
+
+test "a description scores by its words, whatever their order or form" {
+  points = ["Gray rucksack with straps", "strap, grey backpack", "grey case", "a bag"].map(text => {
+    score(clues(text), clues("grey backpack strap")).description
+  })
+
+  expect points == [30, 30, 12, 0]
+}
+
+test "a score is the same from both sides, and at most 100" (one: Details, other: Details) {
+  forward = score(Clues.of(one), Clues.of(other))
+  expect forward == score(Clues.of(other), Clues.of(one))
+  expect -25 <= forward.total() <= 100
+}
+
+test "a scrap of a tag never counts against it" (serial: u32, from: u8, to: u8, smudged: u8) {
+  tag = Int(serial).zero_pad(10)
+  var scrap = copy tag.bytes
+  scrap[Int(smudged) % 10] = '?'
+  (start, end) = (Int(min(from % 11, to % 11)), Int(max(from % 11, to % 11)))
+  expect tag_points(scrap[start..end], tag) >= if end - start >= 4 { 15 } else { 0 }
+}
