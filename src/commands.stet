@@ -3,7 +3,7 @@ import cli
 import unicode
 import ./desk { Desk, Refusal }
 import ./details { Description, Details, Line, Route, Tag }
-import ./links { Folder, Id, Link }
+import ./links { Folder, Id, Link, Pair }
 import ./patterns { Side }
 
 pub data NewCase {
@@ -68,4 +68,21 @@ pub fn show(desk: Desk, id: Id) -> Text {
     ["note", details.note],
   ]
   unicode.format_table(rows.filter(row => not row[1].is_empty()), [])
+}
+
+fn refusal_at(link: Link) -> Refusal { Refusal { reason: "{link.id} is {stage_text(link)}" } }
+
+fn pair_of(one: Id, other: Id) -> Pair {
+  Pair.of(one, other) else fail Refusal { reason: "{one} and {other} aren't a bag and a claim" }
+}
+
+pub fn reject(edit desk: Desk, one: Id, other: Id) -> Text {
+  pair = pair_of(one, other)
+  for id in [one, other] {
+    link = desk.find(id)
+    if link.folder.stage is not :waiting { fail refusal_at(link) }
+  }
+
+  desk.reject(pair, :waiting)
+  "{pair} won't be suggested again unless their details change\n"
 }

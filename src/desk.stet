@@ -1,9 +1,11 @@
 // A desk's folders on the disk. This is the only module that touches files.
+import file_details
 import io
 import json
 import ./details { Details }
-import ./links { Cases, Folder, Id, Link }
-import ./patterns { Side }
+import ./links { Cases, Folder, Id, Link, Pair }
+import ./pairings { Pairing, Version, rejected_folder }
+import ./patterns { Side, Stage }
 
 // A folder is missing. It isn't made again unasked, since it may have held cases.
 pub data NotADesk { path: Text }
@@ -15,9 +17,16 @@ pub data Refusal { reason: Text }
 pub data Unreadable { link: Link, reason: Text }
 
 // An open desk. Other runs wait until it's dropped.
-pub type Desk { top: io.Folder, lock: io.Lock, pub readonly links: List<Link> = [] }
+pub type Desk {
+  top: io.Folder,
+  lock: io.Lock,
+  pub readonly links: List<Link> = [],
+  pub readonly rejected: Set<Pairing> = Set(),
+}
 
-fn folder_names() -> List<Text> { Folder.all.map(folder => copy folder.name) }
+fn folder_names() -> List<Text> {
+  Folder.all.map(folder => copy folder.name) + [rejected_folder]
+}
 
 pub fn create(path: Path) {
   top = io.Folder.open_or_create(path)
@@ -46,6 +55,10 @@ fn Desk.scan(edit self) {
       if Link.parse(folder, name) is some(link) { @links.push(link) }
     }
   }
+
+  for name in @top.list_names(rejected_folder) {
+    if Pairing.parse(name) is some(pairing) { @rejected.add(pairing) }
+  }
 }
 
 pub fn Desk.find(self, id: Id) -> Link {
@@ -68,7 +81,9 @@ pub fn Desk.read(self, link: Link) -> Details {
 
 // Every id that a name on the desk mentions.
 fn Desk.ids_in_use(self) -> List<Id> {
-  @links.map(link => link.id) + @links.filter_map(link => link.partner_id())
+  @links.map(link => link.id)
+    + @links.filter_map(link => link.partner_id())
+    + @rejected.keys().flat_map(pairing => Cases.pair(pairing.pair).ids())
 }
 
 pub fn Desk.is_in_use(self, id: Id) -> Bool { @ids_in_use().has(id) }
@@ -85,4 +100,19 @@ pub fn Desk.file(edit self, new: Details) {
   link = Cases.single(new.id).link(new.id.side, :waiting)
   @top.save_new(link.path(), new.encode())
   @links.push(link)
+}
+
+// The pairing of these two cases as they are now, read from their files in `stage`.
+pub fn Desk.pairing(self, pair: Pair, stage: Stage) -> Pairing {
+  bag = @read(Cases.pair(pair).link(:bag, stage))
+  claimed = @read(Cases.pair(pair).link(:claim, stage))
+  Pairing.of(Version.of(bag), Version.of(claimed))
+}
+
+pub fn Desk.reject(edit self, pair: Pair, stage: Stage) {
+  pairing = @pairing(pair, stage)
+  if @rejected.has(pairing) { return }
+  file_details.make_hard_link_in(@top, Cases.pair(pair).link(:bag, stage).path(), pairing.path())
+  @top.sync(rejected_folder)
+  @rejected.add(pairing)
 }

@@ -15,11 +15,12 @@ data Options {
 Options is cli.Cli { desk as "--desk DIR", command as "COMMAND" }
 
 type Command =
-  | init                  // make the desk's folders
-  | found(NewCase)        // file a found bag, and print its id
-  | claim(NewCase)        // file a passenger's claim, and print its id
-  | list(stage: Folder?)  // list the cases, or those in one stage
-  | show(id: Id)          // print one case
+  | init                        // make the desk's folders
+  | found(NewCase)              // file a found bag, and print its id
+  | claim(NewCase)              // file a passenger's claim, and print its id
+  | list(stage: Folder?)        // list the cases, or those in one stage
+  | show(id: Id)                // print one case
+  | reject(bag: Id, claim: Id)  // stop suggesting a pairing, until its details change
 
 table Exit | code: u8 {
   done     | 0
@@ -37,6 +38,7 @@ fn run(path: Path, command: Command) -> Text {
     :claim(new) => commands.file(edit open, :claim, new)
     :list(folder) => commands.list(open, folder)
     :show(id) => commands.show(open, id)
+    :reject(one, other) => commands.reject(edit open, one, other)
   }
 }
 

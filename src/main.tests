@@ -79,3 +79,15 @@ test "a folder that isn't a desk is left alone" with scenarios {
     expect run_command("--desk other list").stderr.starts_with("bags: other/claimed is missing")
   })
 }
+
+test "only a waiting bag and claim can be rejected" with scenarios {
+  with_desk(() => {
+    _ = bags("found pram")
+    _ = bags("claim pram")
+    expect run_command("reject B1 B1") == refused("B1 and B1 aren't a bag and a claim")
+    expect run_command("reject B1 C2") == refused("there's no case C2")
+    for command in ["reject B1 C1", "reject C1 B1"] {
+      expect bags(command) == "B1 and C1 won't be suggested again unless their details change\n"
+    }
+  })
+}

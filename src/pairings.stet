@@ -1,0 +1,54 @@
+// A pairing is a bag and a claim with the details that they have now. A rejected one is a link to
+// the bag's file, with a name such as `rejected/B7+C3.<bag's digest>.<claim's digest>`. Once either
+// digest changes, the two are a different pairing, which nobody has rejected.
+import codec
+import sha256
+import ./details { Details }
+import ./links { Id, Link, Pair }
+
+pub const rejected_folder = "rejected"
+
+// One case, as its details were at some time.
+pub data Version { id: Id, digest: u64 }
+
+// Digests are saved in names, so a change to this would bring every rejected pairing back.
+pub fn Version.of(case: Details) -> Version {
+  tag = details.tag_characters(case.tag)
+  route = details.airports(case.route).join(" ")
+  words = details.words(case.description).join(" ")
+  hash = sha256.sha256("{tag}\n{route}\n{words}")
+  Version { id: case.id, digest: hash.be64(0) else panic("a hash has 32 bytes") }
+}
+
+pub data Pairing { pair: Pair, bag_digest: u64, claim_digest: u64 }
+
+// Takes a bag and a claim in either order.
+pub fn Pairing.of(one: Version, other: Version) -> Pairing {
+  require one.id.side != other.id.side
+
+  (bag, claimed) = if one.id.side is :bag { (one, other) } else { (other, one) }
+  Pairing {
+    pair: Pair { bag: bag.id.number, claim: claimed.id.number },
+    bag_digest: bag.digest,
+    claim_digest: claimed.digest,
+  }
+}
+
+pub fn Pairing.name(self) -> Text {
+  "{@pair.id(:bag)}+{@pair.id(:claim)}.{@bag_digest.hex(16)}.{@claim_digest.hex(16)}"
+}
+
+pub fn Pairing.path(self) -> Text { "{rejected_folder}/{@name()}" }
+
+pub fn Pairing.parse(name: Str) -> Pairing? {
+  [ids, bag_digest, claim_digest] = name.split('.').list() else return none
+  pairing = Pairing {
+    pair: try Link.parse(:matched, ids)?.pair(),
+    bag_digest: try parse_digest(bag_digest),
+    claim_digest: try parse_digest(claim_digest),
+  }
+
+  if pairing.name() == name { pairing } else { none }
+}
+
+fn parse_digest(hex: Str) -> u64? { (try codec.from_hex(hex)).be64(0) }
