@@ -1,5 +1,6 @@
 // What each command does with an open desk. Each returns the text to print.
 import cli
+import printf
 import unicode
 import ./desk { Desk, Refusal }
 import ./details { Description, Details, Line, Route, Tag }
@@ -37,12 +38,11 @@ fn stage_text(link: Link) -> Text {
   "{link.folder.name} with {partner}"
 }
 
-pub fn list(desk: Desk, folder: Folder?) -> Text {
-  shown = desk.links
+pub fn list(edit desk: Desk, folder: Folder?) -> Text {
+  shown = desk.at_rest()
     .filter(link => folder is none or folder == link.folder)
     .sorted_by(link => (Int(link.folder), Int(link.id.side), link.id.number))
-  rows = shown.map(link => {
-    details = desk.read(link)
+  rows = desk.read_each(shown).map(((link, details)) => {
     row: List<Text> = [
       "{link.id}",
       stage_text(link),
@@ -85,4 +85,21 @@ pub fn reject(edit desk: Desk, one: Id, other: Id) -> Text {
 
   desk.reject(pair, :waiting)
   "{pair} won't be suggested again unless their details change\n"
+}
+
+// Opening the desk has already recovered it. This also reads every case, and lists the problems.
+pub fn recover(edit desk: Desk) -> Text {
+  cases = desk.read_each(desk.at_rest())
+  var lines = copy desk.repairs
+  for problem in desk.problems {
+    lines.push("for a supervisor: {problem.reason}")
+    for path in problem.paths { lines.push("  {path}") }
+  }
+
+  lines.push(
+    "{cases.size.with_noun("case", "cases")} in order, {desk.problems.size.with_noun("problem", "problems")}"
+  )
+
+  // Anyone may have chosen a stray file's name.
+  lines.map(line => printf.replace_control_chars(line.replace("\n", "\\n")) + "\n").join("")
 }

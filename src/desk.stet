@@ -1,11 +1,15 @@
 // A desk's folders on the disk. This is the only module that touches files.
+part recovery
+
 import file_details
+import file_trees
 import io
 import json
 import ./details { Details }
 import ./links { Cases, Folder, Id, Link, Pair }
 import ./pairings { Pairing, Version, rejected_folder }
-import ./patterns { Side, Stage }
+import ./patterns { Pattern, Side, Stage, Step, read_pattern }
+import ./survey { Group }
 
 // A folder is missing. It isn't made again unasked, since it may have held cases.
 pub data NotADesk { path: Text }
@@ -16,12 +20,22 @@ pub data Refusal { reason: Text }
 // A case's file doesn't hold that case's details.
 pub data Unreadable { link: Link, reason: Text }
 
-// An open desk. Other runs wait until it's dropped.
+pub Unreadable is Shown {
+  fn text(self) -> Text { "can't read {@link.path()}: {@reason}" }
+}
+
+// Something that only a supervisor can put right.
+pub data Problem { reason: Text, paths: List<Text> }
+
+// An open and recovered desk. Other runs wait until it's dropped.
 pub type Desk {
   top: io.Folder,
   lock: io.Lock,
   pub readonly links: List<Link> = [],
   pub readonly rejected: Set<Pairing> = Set(),
+  held: Set<Id> = Set(),  // cases that have a problem, which no command may change
+  pub readonly problems: List<Problem> = [],
+  pub readonly repairs: List<Text> = [],  // what recovery finished or undid
 }
 
 fn folder_names() -> List<Text> {
@@ -45,23 +59,15 @@ pub fn Desk.open(path: Path) -> Desk {
   }
 
   var desk = Desk { top, lock }
-  desk.scan()
+  desk.recover()
   desk
 }
 
-fn Desk.scan(edit self) {
-  for folder in Folder.all {
-    for name in @top.list_names(folder.name) {
-      if Link.parse(folder, name) is some(link) { @links.push(link) }
-    }
-  }
-
-  for name in @top.list_names(rejected_folder) {
-    if Pairing.parse(name) is some(pairing) { @rejected.add(pairing) }
-  }
-}
+// The one link of each case that isn't held.
+pub fn Desk.at_rest(self) -> List<Link> { @links.filter(link => not @held.has(link.id)) }
 
 pub fn Desk.find(self, id: Id) -> Link {
+  if @held.has(id) { fail Refusal { reason: "{id} is held for a supervisor" } }
   @links.first_where(link => link.id == id) else fail Refusal { reason: "there's no case {id}" }
 }
 
@@ -79,11 +85,28 @@ pub fn Desk.read(self, link: Link) -> Details {
   found
 }
 
+// Reads each of these cases that can be read, and holds the others.
+pub fn Desk.read_each(edit self, links: [Link]) -> List<(Link, Details)> {
+  var cases = List<(Link, Details)>()
+  for link in links {
+    found = @read(link) catch Unreadable(file) {
+      @hold(Group { ids: [link.id], links: [link] }, "{file}")
+      continue
+    }
+
+    cases.push((link, found))
+  }
+
+  cases
+}
+
+fn Desk.rejected_ids(self) -> List<Id> {
+  @rejected.keys().flat_map(pairing => Cases.pair(pairing.pair).ids())
+}
+
 // Every id that a name on the desk mentions.
 fn Desk.ids_in_use(self) -> List<Id> {
-  @links.map(link => link.id)
-    + @links.filter_map(link => link.partner_id())
-    + @rejected.keys().flat_map(pairing => Cases.pair(pairing.pair).ids())
+  @links.map(link => link.id) + @links.filter_map(link => link.partner_id()) + @rejected_ids()
 }
 
 pub fn Desk.is_in_use(self, id: Id) -> Bool { @ids_in_use().has(id) }
@@ -112,7 +135,30 @@ pub fn Desk.pairing(self, pair: Pair, stage: Stage) -> Pairing {
 pub fn Desk.reject(edit self, pair: Pair, stage: Stage) {
   pairing = @pairing(pair, stage)
   if @rejected.has(pairing) { return }
-  file_details.make_hard_link_in(@top, Cases.pair(pair).link(:bag, stage).path(), pairing.path())
-  @top.sync(rejected_folder)
+  @link(Cases.pair(pair).link(:bag, stage).path(), rejected_folder, pairing.path())
   @rejected.add(pairing)
+}
+
+// The new name is on the disk when this returns, so a power cut can't keep a later unlink without
+// it.
+fn Desk.link(self, from: Str, folder: Str, to: Str) {
+  claim after file_details.make_hard_link_in(_, _, _) returned _ { io.Folder.sync called }
+
+  file_details.make_hard_link_in(@top, from, to)
+  @top.sync(folder)
+}
+
+// Takes one step, which the caller has to prove safe, and returns the new pattern.
+fn Desk.perform(self, cases: Cases, pattern: Pattern, step: Step) -> Pattern {
+  proved require pattern.allows(step)
+
+  match step {
+    :link(side, from, to) => {
+      new = cases.link(side, to)
+      @link(cases.link(side, from).path(), new.folder.name, new.path())
+    }
+    :unlink(side, stage) => @top.remove(cases.link(side, stage).path())
+  }
+
+  pattern.after(step)
 }

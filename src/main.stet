@@ -15,31 +15,63 @@ data Options {
 Options is cli.Cli { desk as "--desk DIR", command as "COMMAND" }
 
 type Command =
-  | init                        // make the desk's folders
-  | found(NewCase)              // file a found bag, and print its id
-  | claim(NewCase)              // file a passenger's claim, and print its id
-  | list(stage: Folder?)        // list the cases, or those in one stage
-  | show(id: Id)                // print one case
+  | init  // make the desk's folders
+  | found(NewCase)  // file a found bag, and print its id
+  | claim(NewCase)  // file a passenger's claim, and print its id
+  | list(stage: Folder?)  // list the cases, or those in one stage
+  | show(id: Id)  // print one case
   | reject(bag: Id, claim: Id)  // stop suggesting a pairing, until its details change
+  | recover  // finish or undo interrupted steps, and list what needs a supervisor
 
-table Exit | code: u8 {
-  done     | 0
-  refused  | 1
-  no_desk  | 2
-  disk     | 3
+table Exit   | code: u8 {
+  done       | 0
+  refused    | 1
+  no_desk    | 2
+  disk       | 3
+  supervisor | 4
 }
 
-fn run(path: Path, command: Command) -> Text {
-  if command is :init { desk.create(path) }
-  var open = Desk.open(path)
+// What a run has to say. It's printed once the desk is unlocked, so that a pager can't hold up the
+// other clerks.
+data Outcome { exit: Exit = :done, output: Text = "", messages: List<Text> = [] }
+
+fn carry_out(edit open: Desk, command: Command) -> Text {
   match command {
     :init => ""
     :found(new) => commands.file(edit open, :bag, new)
     :claim(new) => commands.file(edit open, :claim, new)
-    :list(folder) => commands.list(open, folder)
+    :list(folder) => commands.list(edit open, folder)
     :show(id) => commands.show(open, id)
     :reject(one, other) => commands.reject(edit open, one, other)
+    :recover => commands.recover(edit open)
   }
+}
+
+fn failure(exit: Exit, message: Str) -> Outcome { Outcome { exit, messages: [message] } }
+
+fn run(path: Path, command: Command) -> Outcome {
+  if command is :init { desk.create(path) }
+  var open = Desk.open(path)
+  var outcome = Outcome { output: carry_out(edit open, command) } catch e {
+    match e {
+      Refusal(refusal) => failure(:refused, refusal.reason)
+      Unreadable(file) => failure(:refused, "{file}")
+      io.Error(error) => failure(:disk, error.unquoted())
+    }
+  }
+
+  if command is :recover {
+    if outcome.exit is :done and not open.problems.is_empty() { outcome.exit = :supervisor }
+    return outcome
+  }
+
+  outcome.messages = open.repairs + outcome.messages
+  if not open.problems.is_empty() {
+    count = open.problems.size.with_noun("problem", "problems")
+    outcome.messages.push("`bags recover` lists {count} for a supervisor")
+  }
+
+  outcome
 }
 
 fn report(exit: Exit, message: Str) -> u8 {
@@ -48,17 +80,17 @@ fn report(exit: Exit, message: Str) -> u8 {
 
 fn main() -> u8 {
   options = cli.read<Options>("bags") catch e { return cli.report(e) }
-
-  // The desk is unlocked before anything is printed, so a pager can't hold up the other clerks.
-  output = run(options.desk?.path() else "desk", options.command) catch e {
-    return match e {
-      Refusal(refusal) => report(:refused, refusal.reason)
-      Unreadable(file) => report(:refused, "can't read {file.link.path()}: {file.reason}")
-      NotADesk(missing) => report(:no_desk, "{missing.path} is missing. `bags init` makes a desk")
-      io.Error(failure) => report(:disk, failure.unquoted())
+  outcome = run(options.desk?.path() else "desk", options.command) catch e {
+    match e {
+      NotADesk(missing) => failure(:no_desk, "{missing.path} is missing. `bags init` makes a desk")
+      io.Error(error) => failure(:disk, error.unquoted())
     }
   }
 
-  io.with_stdout(add => add(output)) catch e { return report(:disk, "output was lost: {e}") }
-  Exit.done.code
+  for message in outcome.messages { _ = report(outcome.exit, message) }
+  io.with_stdout(add => add(outcome.output)) catch e {
+    return report(:disk, "output was lost: {e}")
+  }
+
+  outcome.exit.code
 }

@@ -1,5 +1,6 @@
 // These tests run the real main on a simulated machine.
-import server/scenarios { CommandResult, run_command, write_file }
+import file_details
+import server/scenarios { CommandResult, main_host, run_command, write_file }
 
 fn with_desk(scene: fn()) {
   scenarios.run(main, autostart: false, () => {
@@ -89,5 +90,133 @@ test "only a waiting bag and claim can be rejected" with scenarios {
     for command in ["reject B1 C1", "reject C1 B1"] {
       expect bags(command) == "B1 and C1 won't be suggested again unless their details change\n"
     }
+  })
+}
+
+// Every name on the desk, in order, with a rejection's digests left out.
+fn names() -> Text {
+  paths = main_host().run_function(() => {
+    io
+      .walk("desk", _ => true)
+      .filter(entry => entry.stat.kind is not :folder)
+      .map(entry => entry.name)
+  })
+
+  paths
+    .map(path => if path.starts_with("rejected/") { path.cut('.').0 } else { path[..] })
+    .sorted()
+    .join(" ")
+}
+
+// Files B1, B2, C1 and C2, and then gives the cases that `paths` mentions just those links.
+fn plant(paths: Str) {
+  for command in ["found pram", "found skis", "claim pram", "claim skis"] { _ = bags(command) }
+  main_host().run_function(() => {
+    top = io.Folder.open_to_edit("desk")
+    for home in ["found/B1", "found/B2", "claimed/C1", "claimed/C2"] {
+      id = home.last_bytes(2)
+      if not paths.contains(id) { continue }
+      top.rename(home, "aside")
+      for path in paths.words() {
+        if path.contains("/{id}") { file_details.make_hard_link_in(top, "aside", path) }
+      }
+
+      top.remove("aside")
+    }
+  })
+}
+
+const matched = "claimed/C2 found/B2 matched/B1+C1 matched/C1+B1"
+const waiting = "claimed/C1 claimed/C2 found/B1 found/B2"
+const cancelled = "{waiting} rejected/B1+C1"
+
+table Leftover   | paths: Str                                         | repair: Str                              | after: Str {
+  bag_linked     | "found/B1 claimed/C1 matched/B1+C1"                | "undid the match of B1 and C1"           | waiting
+  both_linked    | "found/B1 claimed/C1 matched/B1+C1 matched/C1+B1"  | "finished the match of B1 and C1"        | matched
+  bag_unlinked   | "claimed/C1 matched/B1+C1 matched/C1+B1"           | "finished the match of B1 and C1"        | matched
+  cancel_begun   | "matched/B1+C1 matched/C1+B1 cancelling/B1+C1"     | "undid the cancellation of B1 and C1"    | matched
+  cancel_halfway | "cancelling/B1+C1 cancelling/C1+B1"                | "finished the cancellation of B1 and C1" | cancelled
+  handover       | "delivered/B1+C1 delivered/C1+B1 dispatched/C1+B1" | "finished the handover of B1 and C1"     | "claimed/C2 delivered/B1+C1 delivered/C1+B1 found/B2"
+  withdrawal     | "claimed/C1 withdrawn/C1"                          | "finished the withdrawal of C1"          | "claimed/C2 found/B1 found/B2 withdrawn/C1"
+}
+
+test "recovery finishes or undoes what the links show" with scenarios {
+  leftover = each(Leftover.all)
+  with_desk(() => {
+    plant(leftover.paths)
+    expect bags("recover") == "{leftover.repair}\n4 cases in order, 0 problems\n"
+    expect names() == leftover.after
+  })
+}
+
+test "any other command recovers first, and says so" with scenarios {
+  with_desk(() => {
+    plant(Leftover.both_linked.paths)
+    expect run_command("reject B1 C1")
+      == refused("finished the match of B1 and C1\nbags: B1 is matched with C1")
+    expect names() == matched
+  })
+}
+
+test "an impossible pattern is listed and left alone, and other cases carry on" with scenarios {
+  with_desk(() => {
+    plant("matched/B1+C1 matched/C1+B1 matched/C2+B1")
+    before = names()
+    expect run_command("recover") == CommandResult {
+      exit_code: 4,
+      stdout: """
+        for a supervisor: B1, C1, C2: a case is paired with more than one other
+          matched/B1+C1
+          matched/C1+B1
+          matched/C2+B1
+        1 case in order, 1 problem
+
+        """,
+    }
+
+    warning = "`bags recover` lists 1 problem for a supervisor"
+    expect run_command("reject B2 C2") == refused("C2 is held for a supervisor\nbags: {warning}")
+    expect run_command("list")
+      == CommandResult { stdout: "B2  found      skis\n", stderr: "bags: {warning}\n" }
+    expect names() == before
+  })
+}
+
+test "a copy isn't taken for a link, since removing it could lose an edit" with scenarios {
+  with_desk(() => {
+    plant("")
+    write_file("desk/matched/B1+C1", `{"id": "B1", "description": "pram with a bell"}`)
+    expect run_command("recover").stdout
+      .starts_with("for a supervisor: B1, C1: B1's names are different files\n")
+    expect names() == "{waiting} matched/B1+C1"
+  })
+}
+
+test "damaged, stray and lost files are listed" with scenarios {
+  with_desk(() => {
+    plant("")
+    _ = bags("reject B2 C2")
+    scenarios.remove_file("desk/claimed/C2")
+    write_file("desk/found/B1", `{"id": "B2", "description": "skis"}`)
+    write_file("desk/matched/to\ndo", "")
+    expect run_command("recover").stdout == """
+      for a supervisor: a name isn't one that the desk makes
+        matched/to\\ndo
+      for a supervisor: C2: the case is in no folder, but a rejection names it
+      for a supervisor: B1: can't read found/B1: it holds the details of B2
+        found/B1
+      2 cases in order, 3 problems
+
+      """
+    expect run_command("claim cot").stdout == "C3\n"
+  })
+}
+
+test "a cancellation isn't finished without its rejection" with scenarios {
+  with_desk(() => {
+    plant(Leftover.cancel_halfway.paths)
+    write_file("desk/cancelling/C1+B1", "")
+    expect run_command("recover").stdout.contains("B1, C1: can't read cancelling/C1+B1")
+    expect names() == "cancelling/B1+C1 cancelling/C1+B1 claimed/C2 found/B2"
   })
 }

@@ -1,0 +1,126 @@
+// Brings every case to rest when a desk is opened, or else holds it for a supervisor.
+part of desk
+
+fn Desk.recover(edit self) {
+  // A run that was killed may have left a link that's only in memory. It has to reach the disk
+  // before we remove another name on the strength of it.
+  for name in folder_names() { @top.sync(name) }
+
+  found = @scan_stages()
+  @scan_rejections()
+  for group in survey.groups(found) {
+    match group.examine() {
+      :at_rest => @links.extend(group.links)
+      :interrupted(cases, pattern) => @repair(group, cases, pattern)
+      :impossible(fault) => @keep_for_supervisor(group, fault.text)
+    }
+  }
+
+  @hold_lost_cases()
+}
+
+fn Desk.scan_stages(edit self) -> List<Link> {
+  var found = List<Link>()
+  for folder in Folder.all {
+    for name in @top.list_names(folder.name) {
+      if Link.parse(folder, name) is some(link) {
+        found.push(link)
+      } else {
+        @stray(folder.name, name)
+      }
+    }
+  }
+
+  found
+}
+
+fn Desk.scan_rejections(edit self) {
+  for name in @top.list_names(rejected_folder) {
+    if Pairing.parse(name) is some(pairing) {
+      @rejected.add(pairing)
+    } else {
+      @stray(rejected_folder, name)
+    }
+  }
+}
+
+fn Desk.stray(edit self, folder: Str, name: Str) {
+  path = "{folder}/{name}"
+
+  // This is the draft of a save that was killed. We have the lock, so nobody is still writing it.
+  if file_trees.is_unfinished(name) { return @top.remove(path) }
+  @problems.push(Problem { reason: "a name isn't one that the desk makes", paths: [path] })
+}
+
+fn Desk.hold(edit self, group: Group, reason: Str) {
+  @held.extend(group.ids)
+  @problems.push(Problem {
+    reason: "{group.ids.map(id => "{id}").join(", ")}: {reason}",
+    paths: group.links.map(link => link.path()).sorted(),
+  })
+}
+
+fn Desk.keep_for_supervisor(edit self, group: Group, reason: Str) {
+  @links.extend(group.links)
+  @hold(group, reason)
+}
+
+fn Desk.hold_lost_cases(edit self) {
+  present = Set.of(@links.map(link => link.id))
+  for id in @rejected_ids() {
+    if present.has(id) or @held.has(id) { continue }
+    @hold(Group { ids: [id], links: [] }, "the case is in no folder, but a rejection names it")
+  }
+}
+
+fn Desk.repair(edit self, group: Group, cases: Cases, pattern: Pattern) {
+  if @doubt(group) is some(reason) { return @keep_for_supervisor(group, reason) }
+  summary = match read_pattern(pattern) {
+    :finish(move, _) => "finished the {move.title} of {cases}"
+    :undo(move, _) => "undid the {move.title} of {cases}"
+    :at_rest(_) | :impossible => panic("the group was interrupted")
+  }
+
+  @settle(cases, pattern) catch Unreadable(file) { fail @top.error(file.link.path(), :changed) }
+  @repairs.push(summary)
+}
+
+// Why these files can't be trusted, though their names are in a possible pattern.
+fn Desk.doubt(self, group: Group) -> Text? {
+  // A case's names are links to one file. If they aren't, a person made them, and removing one
+  // could lose what they wrote.
+  for id in group.ids {
+    files = group.links.filter(link => link.id == id).map(link => {
+      file_details.metadata_in(@top, link.path()) else fail @top.error(link.path(), :missing)
+    })
+
+    if not files.all(file => file.is_same_file(files[0])) {
+      return "{id}'s names are different files"
+    }
+  }
+
+  for link in group.links {
+    _ = @read(link) catch Unreadable(file) { return "{file}" }
+  }
+
+  none
+}
+
+// Takes the steps that the pattern calls for, until the cases are at rest.
+fn Desk.settle(edit self, cases: Cases, start: Pattern) {
+  var pattern = start
+  loop {
+    match read_pattern(pattern) {
+      :at_rest(stage) => return @links.extend(cases.ids().map(id => cases.link(id.side, stage)))
+      :finish(_, next) | :undo(_, next) => {
+        // The rejection comes first, so that the two are never waiting without it.
+        if next is :link(:bag, :cancelling, _) and cases is :pair(pair) {
+          @reject(pair, :cancelling)
+        }
+
+        pattern = @perform(cases, pattern, next)
+      }
+      :impossible => panic("recovery never leads to an impossible pattern")
+    }
+  }
+}
