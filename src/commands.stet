@@ -4,8 +4,8 @@ import printf
 import unicode
 import ./desk { Desk, Refusal }
 import ./details { Description, Details, Line, Route, Tag }
-import ./links { Folder, Id, Link, Pair }
-import ./patterns { Side }
+import ./links { Cases, Folder, Id, Link, Pair }
+import ./patterns { Move, Side, Stage }
 
 pub data NewCase {
   description: Description,  // colour, make, kind and marks
@@ -33,11 +33,6 @@ pub fn file(edit desk: Desk, side: Side, new: NewCase) -> Text {
   "{id}\n"
 }
 
-fn stage_text(link: Link) -> Text {
-  partner = link.partner_id() else return link.folder.name
-  "{link.folder.name} with {partner}"
-}
-
 pub fn list(edit desk: Desk, folder: Folder?) -> Text {
   shown = desk.at_rest()
     .filter(link => folder is none or folder == link.folder)
@@ -45,7 +40,7 @@ pub fn list(edit desk: Desk, folder: Folder?) -> Text {
   rows = desk.read_each(shown).map(((link, details)) => {
     row: List<Text> = [
       "{link.id}",
-      stage_text(link),
+      link.standing(),
       details.tag,
       details.route,
       details.description,
@@ -61,7 +56,7 @@ pub fn show(desk: Desk, id: Id) -> Text {
   details = desk.read(link)
   rows: List<List<Text>> = [
     ["case", "{id}"],
-    ["stage", stage_text(link)],
+    ["stage", link.standing()],
     ["tag", details.tag],
     ["route", details.route],
     ["description", details.description],
@@ -69,8 +64,6 @@ pub fn show(desk: Desk, id: Id) -> Text {
   ]
   unicode.format_table(rows.filter(row => not row[1].is_empty()), [])
 }
-
-fn refusal_at(link: Link) -> Refusal { Refusal { reason: "{link.id} is {stage_text(link)}" } }
 
 fn pair_of(one: Id, other: Id) -> Pair {
   Pair.of(one, other) else fail Refusal { reason: "{one} and {other} aren't a bag and a claim" }
@@ -80,11 +73,57 @@ pub fn reject(edit desk: Desk, one: Id, other: Id) -> Text {
   pair = pair_of(one, other)
   for id in [one, other] {
     link = desk.find(id)
-    if link.folder.stage is not :waiting { fail refusal_at(link) }
+    if link.folder.stage is not :waiting { fail Refusal.at(link) }
   }
 
   desk.reject(pair, :waiting)
   "{pair} won't be suggested again unless their details change\n"
+}
+
+fn is_in(desk: Desk, cases: Cases, stage: Stage) -> Bool {
+  cases.ids().all(id => desk.find(id) == cases.link(id.side, stage))
+}
+
+// Does nothing if the cases are there already, so a clerk can repeat a command that was cut short.
+fn move_to(edit desk: Desk, cases: Cases, stage: Stage) {
+  if is_in(desk, cases, stage) { return }
+  first = desk.find(cases.ids()[0])
+  move = Move.all.first_where(move => move.from == first.folder.stage and move.to == stage)
+    else fail Refusal.at(first)
+  desk.advance(cases, move)
+}
+
+pub fn confirm(edit desk: Desk, one: Id, other: Id, is_rejection_ignored: Bool) -> Text {
+  pair = pair_of(one, other)
+
+  // The clerk may be working from a list that's older than someone else's rejection.
+  if not is_rejection_ignored and is_rejected(desk, pair) {
+    fail Refusal { reason: "{pair} were rejected. If that was a mistake, add --anyway" }
+  }
+
+  move_to(edit desk, :pair(pair), :matched)
+  "{pair} are matched\n"
+}
+
+fn is_rejected(desk: Desk, pair: Pair) -> Bool {
+  is_in(desk, :pair(pair), :waiting) and desk.rejected.has(desk.pairing(pair, :waiting))
+}
+
+pub fn hand_over(edit desk: Desk, one: Id, other: Id, stage: Stage) -> Text {
+  pair = pair_of(one, other)
+  move_to(edit desk, :pair(pair), stage)
+  "{pair} are {stage.name}\n"
+}
+
+pub fn cancel(edit desk: Desk, one: Id, other: Id) -> Text {
+  pair = pair_of(one, other)
+  if not is_rejected(desk, pair) { move_to(edit desk, :pair(pair), :cancelling) }
+  "{pair} are waiting again, and their pairing is rejected\n"
+}
+
+pub fn withdraw(edit desk: Desk, id: Id) -> Text {
+  move_to(edit desk, :single(id), :withdrawn)
+  "{id} is withdrawn\n"
 }
 
 // Opening the desk has already recovered it. This also reads every case, and lists the problems.

@@ -8,7 +8,7 @@ import json
 import ./details { Details }
 import ./links { Cases, Folder, Id, Link, Pair }
 import ./pairings { Pairing, Version, rejected_folder }
-import ./patterns { Pattern, Side, Stage, Step, read_pattern }
+import ./patterns { Move, Pattern, Side, Stage, Step, only, read_pattern }
 import ./survey { Group }
 
 // A folder is missing. It isn't made again unasked, since it may have held cases.
@@ -16,6 +16,8 @@ pub data NotADesk { path: Text }
 
 // The desk won't do what it was asked to, and has changed nothing.
 pub data Refusal { reason: Text }
+
+pub fn Refusal.at(link: Link) -> Refusal { Refusal { reason: "{link.id} is {link.standing()}" } }
 
 // A case's file doesn't hold that case's details.
 pub data Unreadable { link: Link, reason: Text }
@@ -137,6 +139,38 @@ pub fn Desk.reject(edit self, pair: Pair, stage: Stage) {
   if @rejected.has(pairing) { return }
   @link(Cases.pair(pair).link(:bag, stage).path(), rejected_folder, pairing.path())
   @rejected.add(pairing)
+}
+
+// Links the cases into the move's next stage, and leaves the rest to the code that recovers.
+pub fn Desk.advance(edit self, cases: Cases, move: Move) {
+  require (cases is :single(_)) == (move is :withdraw)
+
+  claim before Desk.perform(_, moved, _, _) {
+    moved == cases and survey.obstacle(old @links, cases, move.from) is none
+  }
+
+  // A case whose file is damaged doesn't move.
+  for id in cases.ids() { _ = @read(@find(id)) }
+  if survey.obstacle(@links, cases, move.from) is some(link) { fail Refusal.at(link) }
+  pattern = match cases {
+    :single(id) => {
+      start = if id.side is :bag {
+        Pattern { bag: only(move.from) }
+      } else {
+        Pattern { claim: only(move.from) }
+      }
+
+      @perform(cases, start, :link(id.side, move.from, move.to))
+    }
+    :pair(_) => {
+      start = Pattern { bag: only(move.from), claim: only(move.from) }
+      bag_linked = @perform(cases, start, :link(:bag, move.from, move.to))
+      @perform(cases, bag_linked, :link(:claim, move.from, move.to))
+    }
+  }
+
+  @links.retain(link => not cases.has(link.id))
+  @settle(cases, pattern)
 }
 
 // The new name is on the disk when this returns, so a power cut can't keep a later unlink without

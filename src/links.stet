@@ -93,6 +93,12 @@ pub fn Link.path(self) -> Text {
   "{@folder.name}/{@id}+{partner}"
 }
 
+// Such as "found", or "matched with C3".
+pub fn Link.standing(self) -> Text {
+  partner = @partner_id() else return @folder.name
+  "{@folder.name} with {partner}"
+}
+
 // False for a name such as `found/C3` or `matched/B7`, which no move makes.
 pub fn Link.suits_folder(self) -> Bool {
   @folder == folder_for(@folder.stage, @id.side)
@@ -115,6 +121,13 @@ pub fn Cases.ids(self) -> List<Id> {
   match self {
     :single(id) => [id]
     :pair(pair) => [pair.id(:bag), pair.id(:claim)]
+  }
+}
+
+pub fn Cases.has(self, id: Id) -> Bool {
+  match self {
+    :single(own) => id == own
+    :pair(pair) => id == pair.id(id.side)
   }
 }
 

@@ -21,7 +21,18 @@ type Command =
   | list(stage: Folder?)  // list the cases, or those in one stage
   | show(id: Id)  // print one case
   | reject(bag: Id, claim: Id)  // stop suggesting a pairing, until its details change
+  | confirm(bag: Id, claim: Id, Confirm)  // pair a bag with a claim
+  | cancel(bag: Id, claim: Id)  // take a pair apart, and reject its pairing
+  | dispatch(bag: Id, claim: Id)  // hand a matched bag to the courier
+  | handover(bag: Id, claim: Id)  // hand a matched or dispatched bag to its owner
+  | withdraw(id: Id)  // close a bag or a claim that's still waiting
   | recover  // finish or undo interrupted steps, and list what needs a supervisor
+
+Command is cli.Cli { confirm as "match" }
+
+data Confirm {
+  anyway: Bool,  // match them even though the pairing was rejected
+}
 
 table Exit   | code: u8 {
   done       | 0
@@ -43,6 +54,11 @@ fn carry_out(edit open: Desk, command: Command) -> Text {
     :list(folder) => commands.list(edit open, folder)
     :show(id) => commands.show(open, id)
     :reject(one, other) => commands.reject(edit open, one, other)
+    :confirm(one, other, options) => commands.confirm(edit open, one, other, options.anyway)
+    :cancel(one, other) => commands.cancel(edit open, one, other)
+    :dispatch(one, other) => commands.hand_over(edit open, one, other, :dispatched)
+    :handover(one, other) => commands.hand_over(edit open, one, other, :delivered)
+    :withdraw(id) => commands.withdraw(edit open, id)
     :recover => commands.recover(edit open)
   }
 }

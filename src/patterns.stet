@@ -89,6 +89,9 @@ pub type Reading =
 // recovery that's killed is itself recovered in the same way.
 pub fn read_pattern(pattern: Pattern) -> Reading {
   claim if result is :finish(_, next) | :undo(_, next) { pattern.allows(next) }
+
+  // Recovery never pairs anything. The only links that it makes put a case back to wait.
+  claim if result is :finish(_, :link(_, _, to)) | :undo(_, :link(_, _, to)) { to is :waiting }
   claim if result is :at_rest(stage) { pattern.bag == only(stage) or pattern.claim == only(stage) }
   claim if result is :at_rest(stage) {
     every side: Side {

@@ -1,6 +1,6 @@
 // Sorts all of a desk's links into groups that belong together, and says what each group means.
 import ./links { Cases, Id, Link, Pair }
-import ./patterns { Pattern, read_pattern }
+import ./patterns { Pattern, Stage, read_pattern }
 
 // Why a group of links needs a supervisor.
 pub table Fault | text: Str {
@@ -51,7 +51,7 @@ pub fn Group.examine(self) -> Finding {
     else => return :impossible(:two_partners)
   }
 
-  pattern = pattern_of(@links, cases)
+  pattern = @pattern()
   if cases is :pair(_) and (pattern.bag.is_empty() or pattern.claim.is_empty()) {
     return :impossible(:no_partner)
   }
@@ -63,12 +63,9 @@ pub fn Group.examine(self) -> Finding {
   }
 }
 
-// Where these cases have links, whatever partners those links name.
-pub fn pattern_of(links: [Link], cases: Cases) -> Pattern {
-  ids = cases.ids()
+fn Group.pattern(self) -> Pattern {
   var pattern = Pattern {}
-  for link in links {
-    if not ids.has(link.id) { continue }
+  for link in @links {
     match link.id.side {
       :bag => pattern.bag = pattern.bag.plus(link.folder.stage)
       :claim => pattern.claim = pattern.claim.plus(link.folder.stage)
@@ -76,4 +73,37 @@ pub fn pattern_of(links: [Link], cases: Cases) -> Pattern {
   }
 
   pattern
+}
+
+// A link that mentions one of these cases, other than their own links in `stage`.
+pub fn obstacle(links: [Link], cases: Cases, stage: Stage) -> Link? {
+  claim if result is none and cases is :pair(pair) {
+    every link in links {
+      if link.pair() is some(other) { same_or_apart(pair, other) }
+    }
+  }
+
+  links.first_where(link => {
+    (cases.has(link.id) or link.partner_id() is some(partner) and cases.has(partner))
+      and link != cases.link(link.id.side, stage)
+  })
+}
+
+spec fn same_or_apart(one: Pair, other: Pair) -> Bool {
+  (one.bag == other.bag) == (one.claim == other.claim)
+}
+
+// No bag is paired with two claims, and no claim with two bags.
+spec fn is_one_to_one(links: [Link]) -> Bool {
+  every first in links {
+    every second in links {
+      if first.pair() is some(one) and second.pair() is some(other) { same_or_apart(one, other) }
+    }
+  }
+}
+
+pub proof fn a_move_keeps_pairs_one_to_one(links: [Link], cases: Cases, from: Stage, to: Stage) {
+  require is_one_to_one(links), obstacle(links, cases, from) is none
+
+  claim is_one_to_one(links + [cases.link(:bag, to), cases.link(:claim, to)])
 }

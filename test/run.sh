@@ -19,3 +19,9 @@ same "$(links)" "claimed/C1 found/B1"
 same "$(bags claim 'black rucksack')" C2
 bags reject B1 C2 > /dev/null
 test desk/found/B1 -ef desk/rejected/B1+C2.*
+
+# The same two files go all the way to delivery.
+inodes=$(stat -c %i desk/found/B1 desk/claimed/C1)
+for command in match dispatch handover; do bags $command B1 C1 > /dev/null; done
+same "$(stat -c %i desk/delivered/B1+C1 desk/delivered/C1+B1)" "$inodes"
+same "$(bags recover)" "3 cases in order, 0 problems"
