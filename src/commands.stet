@@ -1,4 +1,4 @@
-// What each command does with an open desk. Each returns the text to print.
+// What each command does with an open desk. Most return the text to print.
 import cli
 import printf
 import unicode
@@ -6,6 +6,7 @@ import ./desk { Desk, Refusal }
 import ./details { Description, Details, Line, Route, Tag }
 import ./links { Cases, Folder, Id, Link, Pair }
 import ./patterns { Move, Side, Stage }
+import ./ranking { Candidate, Search, Top }
 
 pub data NewCase {
   description: Description,  // colour, make, kind and marks
@@ -65,17 +66,36 @@ pub fn show(desk: Desk, id: Id) -> Text {
   unicode.format_table(rows.filter(row => not row[1].is_empty()), [])
 }
 
+fn waiting_link(desk: Desk, id: Id) -> Link {
+  link = desk.find(id)
+  if link.folder.stage is not :waiting { fail Refusal.at(link) }
+  link
+}
+
+// The cases in a folder, lowest number first.
+fn candidates(edit desk: Desk, folder: Folder) -> List<Candidate> {
+  links = desk.at_rest().filter(link => link.folder == folder).sorted_by(link => link.id.number)
+  desk.read_each(links).map(((_, details)) => Candidate.of(details))
+}
+
+// Looks for partners for one case, or else for every waiting claim.
+pub fn suggest(edit desk: Desk, only: Id?, top: Top) -> Search {
+  cases: List<Candidate> = match only {
+    some(id) => [Candidate.of(desk.read(waiting_link(desk, id)))]
+    none => candidates(edit desk, :claimed)
+  }
+
+  others = candidates(edit desk, if only?.side == :bag { :claimed } else { :found })
+  Search { cases, others, rejected: desk.rejected, top }
+}
+
 fn pair_of(one: Id, other: Id) -> Pair {
   Pair.of(one, other) else fail Refusal { reason: "{one} and {other} aren't a bag and a claim" }
 }
 
 pub fn reject(edit desk: Desk, one: Id, other: Id) -> Text {
   pair = pair_of(one, other)
-  for id in [one, other] {
-    link = desk.find(id)
-    if link.folder.stage is not :waiting { fail Refusal.at(link) }
-  }
-
+  for id in [one, other] { _ = waiting_link(desk, id) }
   desk.reject(pair, :waiting)
   "{pair} won't be suggested again unless their details change\n"
 }

@@ -5,6 +5,7 @@ import system
 import ./commands { NewCase }
 import ./desk { Desk, NotADesk, Refusal, Unreadable }
 import ./links { Folder, Id }
+import ./ranking { Search, Top }
 
 // Tracks found bags and passengers' claims, as files in folders that are named for their stages.
 data Options {
@@ -20,6 +21,7 @@ type Command =
   | claim(NewCase)  // file a passenger's claim, and print its id
   | list(stage: Folder?)  // list the cases, or those in one stage
   | show(id: Id)  // print one case
+  | suggest(id: Id?, Suggest)  // rank the possible matches for one case, or for every claim
   | reject(bag: Id, claim: Id)  // stop suggesting a pairing, until its details change
   | confirm(bag: Id, claim: Id, Confirm)  // pair a bag with a claim
   | cancel(bag: Id, claim: Id)  // take a pair apart, and reject its pairing
@@ -29,6 +31,10 @@ type Command =
   | recover  // finish or undo interrupted steps, and list what needs a supervisor
 
 Command is cli.Cli { confirm as "match" }
+
+data Suggest {
+  top: Top = 3,  // how many to show for each case
+}
 
 data Confirm {
   anyway: Bool,  // match them even though the pairing was rejected
@@ -42,12 +48,15 @@ table Exit   | code: u8 {
   supervisor | 4
 }
 
-// What a run has to say. It's printed once the desk is unlocked, so that a pager can't hold up the
-// other clerks.
-data Outcome { exit: Exit = :done, output: Text = "", messages: List<Text> = [] }
+type Output = text(Text) | search(Search)
 
-fn carry_out(edit open: Desk, command: Command) -> Text {
-  match command {
+// What a run has to say. It's ranked and printed once the desk is unlocked, so that neither a long
+// search nor a pager holds up the other clerks.
+data Outcome { exit: Exit = :done, output: Output = :text(""), messages: List<Text> = [] }
+
+fn carry_out(edit open: Desk, command: Command) -> Output {
+  text = match command {
+    :suggest(id, options) => return :search(commands.suggest(edit open, id, options.top))
     :init => ""
     :found(new) => commands.file(edit open, :bag, new)
     :claim(new) => commands.file(edit open, :claim, new)
@@ -61,6 +70,8 @@ fn carry_out(edit open: Desk, command: Command) -> Text {
     :withdraw(id) => commands.withdraw(edit open, id)
     :recover => commands.recover(edit open)
   }
+
+  :text(text)
 }
 
 fn failure(exit: Exit, message: Str) -> Outcome { Outcome { exit, messages: [message] } }
@@ -104,9 +115,12 @@ fn main() -> u8 {
   }
 
   for message in outcome.messages { _ = report(outcome.exit, message) }
-  io.with_stdout(add => add(outcome.output)) catch e {
-    return report(:disk, "output was lost: {e}")
+  output = match outcome.output {
+    :text(text) => text
+    :search(search) => search.report()
   }
+
+  io.with_stdout(add => add(output)) catch e { return report(:disk, "output was lost: {e}") }
 
   outcome.exit.code
 }

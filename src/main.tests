@@ -287,3 +287,40 @@ test "a withdrawn case can't be matched" with scenarios {
     expect names() == "claimed/C2 found/B1 withdrawn/B2 withdrawn/C1"
   })
 }
+
+test "suggestions are ranked by tag, route and description" with scenarios {
+  with_desk(() => {
+    expect bags("suggest") == "no suggestions\n"
+    _ = bags("found 'black suitcase' --tag 0074999111 --route LIS-AMS-OSL")
+    _ = bags("found 'Black trolley, red strap' --tag 12?456 --route OSL")
+    _ = bags("found 'gray rucksack'")
+    _ = bags("claim 'black suitcase with a red strap' --tag KL123456 --route LIS-AMS-OSL")
+    _ = bags("claim 'grey backpack'")
+    expect bags("suggest") == """
+      for  try  score  tag  route  words  description
+      C1   B2      71   35      6     30  Black trolley, red strap
+      C1   B1      15  -25     20     20  black suitcase
+      C2   B3      30    0      0     30  gray rucksack
+
+      """
+    expect suggested("--top 1") == "C1 B2, C2 B3"
+    expect suggested("C1") == "C1 B2, C1 B1"
+    expect suggested("B3") == "B3 C2"
+
+    _ = bags("reject B2 C1")
+    expect suggested("--top 1") == "C1 B1, C2 B3"
+    expect suggested("B2") == ""
+
+    _ = bags("match B3 C2")
+    expect suggested("") == "C1 B1"
+    expect run_command("suggest B3") == refused("B3 is matched with C2")
+    _ = bags("cancel B3 C2")
+    expect suggested("") == "C1 B1"
+  })
+}
+
+// The first two columns of each suggestion.
+fn suggested(arguments: Str) -> Text {
+  report = bags("suggest {arguments}")
+  report.lines()[1..].map(line => line.words().list()[..2].join(" ")).join(", ")
+}

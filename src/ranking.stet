@@ -1,0 +1,76 @@
+// Ranks the possible partners of waiting cases.
+import unicode
+import ./details { Details }
+import ./pairings { Pairing, Version }
+import ./scoring { Clues, Score }
+
+pub type Top = Int where it >= 1
+
+pub type Candidate { version: Version, clues: Clues, description: Text }
+
+pub fn Candidate.of(case: Details) -> Candidate {
+  Candidate { version: Version.of(case), clues: Clues.of(case), description: case.description }
+}
+
+// `partner` is a position in the list of candidates.
+data Suggestion { partner: Size, score: Score }
+
+// The best partners that score above 0, best first. A tie goes to the earlier candidate.
+fn rank(
+  case: Candidate,
+  others: [Candidate],
+  rejected: Set<Pairing>,
+  top: Top,
+) -> List<Suggestion> {
+  claim every found in result {
+    found.partner < others.size
+      and not rejected.has(Pairing.of(case.version, others[found.partner].version))
+  }
+
+  var best = List<Suggestion>()
+  for partner, other in others {
+    invariant every found in best {
+      found.partner < others.size
+        and not rejected.has(Pairing.of(case.version, others[found.partner].version))
+    }
+
+    score = scoring.score(case.clues, other.clues)
+    place = best.partition_point(found => found.score.total() >= score.total())
+    if score.total() <= 0 or place >= top { continue }
+    if rejected.has(Pairing.of(case.version, other.version)) { continue }
+    best.insert(place, Suggestion { partner, score })
+    best.truncate(top)
+  }
+
+  best
+}
+
+// All that a ranking needs, so that it can be worked out after the desk is unlocked.
+pub data Search {
+  cases: List<Candidate>,
+  others: List<Candidate>,  // on the other side from `cases`
+  rejected: Set<Pairing>,
+  top: Top,
+}
+
+pub fn Search.report(self) -> Text {
+  var rows = List<List<Text>>()
+  for case in @cases {
+    for found in rank(case, @others, @rejected, @top) {
+      (other, score) = (@others[found.partner], found.score)
+      rows.push([
+        "{case.version.id}",
+        "{other.version.id}",
+        "{score.total()}",
+        "{score.tag}",
+        "{score.route}",
+        "{score.description}",
+        other.description,
+      ])
+    }
+  }
+
+  if rows.is_empty() { return "no suggestions\n" }
+  rows.insert(0, ["for", "try", "score", "tag", "route", "words", "description"])
+  unicode.format_table(rows, [:left, :left, :right, :right, :right, :right, :left])
+}
