@@ -34,6 +34,30 @@ pub fn file(edit desk: Desk, side: Side, new: NewCase) -> Text {
   "{id}\n"
 }
 
+pub data Changes {
+  description: Description?,
+  tag: Tag?,  // an empty one clears it, as with the route and the note
+  route: Route?,
+  note: Line?,
+}
+  where description is not none or tag is not none or route is not none or note is not none,
+    "give --description, --tag, --route or --note"
+
+pub Changes is cli.Cli
+
+pub fn amend(desk: Desk, id: Id, changes: Changes) -> Text {
+  was = desk.read(desk.find(id))
+  desk.amend(Details {
+    id,
+    tag: changes.tag else was.tag,
+    route: changes.route else was.route,
+    description: changes.description else was.description,
+    note: changes.note else was.note,
+  })
+
+  "{id} is amended\n"
+}
+
 pub fn list(edit desk: Desk, folder: Folder?) -> Text {
   shown = desk.at_rest()
     .filter(link => folder is none or folder == link.folder)

@@ -127,6 +127,9 @@ pub fn Desk.file(edit self, new: Details) {
   @links.push(link)
 }
 
+// Swaps a new file in under the same name. A rejection's link keeps the details that were rejected.
+pub fn Desk.amend(self, new: Details) { @top.save(@find(new.id).path(), new.encode()) }
+
 // The pairing of these two cases as they are now, read from their files in `stage`.
 pub fn Desk.pairing(self, pair: Pair, stage: Stage) -> Pairing {
   bag = @read(Cases.pair(pair).link(:bag, stage))

@@ -2,7 +2,7 @@
 import cli
 import io
 import system
-import ./commands { NewCase }
+import ./commands { Changes, NewCase }
 import ./desk { Desk, NotADesk, Refusal, Unreadable }
 import ./links { Folder, Id }
 import ./ranking { Search, Top }
@@ -19,6 +19,7 @@ type Command =
   | init  // make the desk's folders
   | found(NewCase)  // file a found bag, and print its id
   | claim(NewCase)  // file a passenger's claim, and print its id
+  | amend(id: Id, Changes)  // change a case's details
   | list(stage: Folder?)  // list the cases, or those in one stage
   | show(id: Id)  // print one case
   | suggest(id: Id?, Suggest)  // rank the possible matches for one case, or for every claim
@@ -60,6 +61,7 @@ fn carry_out(edit open: Desk, command: Command) -> Output {
     :init => ""
     :found(new) => commands.file(edit open, :bag, new)
     :claim(new) => commands.file(edit open, :claim, new)
+    :amend(id, changes) => commands.amend(open, id, changes)
     :list(folder) => commands.list(edit open, folder)
     :show(id) => commands.show(open, id)
     :reject(one, other) => commands.reject(edit open, one, other)

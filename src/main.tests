@@ -324,3 +324,35 @@ fn suggested(arguments: Str) -> Text {
   report = bags("suggest {arguments}")
   report.lines()[1..].map(line => line.words().list()[..2].join(" ")).join(", ")
 }
+
+test "a rejected pairing comes back only while its details differ" with scenarios {
+  id = each("B1", "C1")
+  with_desk(() => {
+    plant("")
+    _ = bags(each("reject B1 C1", "match B1 C1"))
+    _ = bags("cancel B1 C1")
+    for (change, expected) in [
+      ("--note 'shelf 9'", ""),
+      ("--description ' PRAM!'", ""),
+      ("--tag 456", "C1 B1"),
+      ("--tag ''", ""),
+      ("--route OSL", "C1 B1"),
+      ("--route '' --description 'red pram'", "C1 B1"),
+    ] {
+      expect bags("amend {id} {change}") == "{id} is amended\n"
+      expect suggested("C1") == expected
+    }
+
+    expect bags("show {id}").ends_with("description  red pram\nnote         shelf 9\n")
+    expect run_command("amend {id}").exit_code == 2
+    expect names() == cancelled
+  })
+}
+
+test "a cancellation rejects the details that the pair has by then" with scenarios {
+  with_desk(() => {
+    plant("")
+    for command in ["match B1 C1", "amend C1 --tag 456", "cancel B1 C1"] { _ = bags(command) }
+    expect suggested("C1") == ""
+  })
+}
