@@ -1,6 +1,8 @@
 // These tests run the real main on a simulated machine.
 import file_details
-import server/scenarios { CommandResult, main_host, run_command, write_file }
+import server/scenarios {
+  CommandResult, check_all_or_nothing, check_concurrent, main_host, run_command, write_file,
+}
 
 fn with_desk(scene: fn()) {
   scenarios.run(main, autostart: false, () => {
@@ -354,5 +356,68 @@ test "a cancellation rejects the details that the pair has by then" with scenari
     plant("")
     for command in ["match B1 C1", "amend C1 --tag 456", "cancel B1 C1"] { _ = bags(command) }
     expect suggested("C1") == ""
+  })
+}
+
+// Each command that writes, and the links that it starts from.
+table Write | command: Str                  | start: Str {
+  file      | "found cot --id B3"           | ""
+  amend     | "amend B1 --description skis" | ""
+  reject    | "reject B1 C1"                | ""
+  withdraw  | "withdraw C1"                 | ""
+  confirm   | "match B1 C1"                 | ""
+  dispatch  | "dispatch B1 C1"              | "matched/B1+C1 matched/C1+B1"
+  collect   | "handover B1 C1"              | "matched/B1+C1 matched/C1+B1"
+  deliver   | "handover B1 C1"              | "dispatched/B1+C1 dispatched/C1+B1"
+  cancel    | "cancel B1 C1"                | "matched/B1+C1 matched/C1+B1"
+  recall    | "cancel B1 C1"                | "dispatched/B1+C1 dispatched/C1+B1"
+}
+
+test "after a kill, a power cut or a disk fault, a command is done whole or not at all"
+    with scenarios {
+  set_time_limit(600s)
+  write = each(Write.all)
+  with_desk(() => {
+    plant(write.start)
+    check_all_or_nothing(write.command, reads: ["list", "suggest", "recover"])
+  })
+}
+
+test "whatever fails, every case has a link, even before recovery" with scenarios {
+  set_time_limit(600s)
+  with_desk(() => {
+    plant("")
+    simulate(() => {
+      for command in ["match B1 C1", "cancel B1 C1", "match B1 C2"] { _ = run_command(command) }
+    })
+
+    scenarios.power_loss()
+    before = names().words().filter(path => not path.starts_with("rejected/")).join(" ")
+    for id in ["B1", "B2", "C1", "C2"] { expect before.contains("/{id}") }
+
+    expect bags("recover").ends_with("4 cases in order, 0 problems\n")
+    expect names().count("matched/") is 0 | 2
+  })
+}
+
+table Race        | first: Str     | second: Str          | start: Str {
+  for_one_bag     | "match B1 C1"  | "match B1 C2"        | ""
+  for_one_claim   | "match B1 C1"  | "match B2 C1"        | ""
+  for_one_id      | "found cot"    | "found sled"         | ""
+  match_withdraw  | "match B1 C1"  | "withdraw C1"        | ""
+  match_reject    | "match B1 C1"  | "reject B1 C1"       | ""
+  match_amend     | "match B1 C1"  | "amend B1 --tag 456" | ""
+  match_recover   | "match B1 C1"  | "recover"            | ""
+  cancel_handover | "cancel B1 C1" | "handover B1 C1"     | "matched/B1+C1 matched/C1+B1"
+  cancel_suggest  | "cancel B1 C1" | "suggest"            | "matched/B1+C1 matched/C1+B1"
+  two_recoveries  | "recover"      | "recover"            | "cancelling/B1+C1 cancelling/C1+B1"
+}
+
+test "two clerks at once act as if one went after the other" with scenarios {
+  set_time_limit(600s)
+  race = each(Race.all)
+  with_desk(() => {
+    plant(race.start)
+    check_concurrent(race.first, race.second, reads: ["list", "suggest", "recover"])
   })
 }
