@@ -7,6 +7,21 @@ import ./desk { Desk, NotADesk, Refusal, Unreadable }
 import ./links { Folder, Id }
 import ./ranking { Search, Top }
 
+// These are the only ways to change the desk. Of them, `perform` has to prove that it leaves each
+// case a link, and `stray` only removes the draft of a killed save.
+claim never uses files except [
+  files.read,
+  desk.create,
+  io.Folder.open_to_edit,
+  io.Folder.lock,
+  io.Folder.sync,
+  Desk.file,
+  Desk.amend,
+  Desk.link,
+  Desk.perform,
+  Desk.stray,
+]
+
 // Tracks found bags and passengers' claims, as files in folders that are named for their stages.
 data Options {
   desk: cli.File?,  // the desk's folder, if it isn't ./desk
@@ -85,7 +100,8 @@ fn run(path: Path, command: Command) -> Outcome {
     match e {
       Refusal(refusal) => failure(:refused, refusal.reason)
       Unreadable(file) => failure(:refused, "{file}")
-      io.Error(error) => failure(:disk, error.unquoted())
+      io.Error(error) =>
+        failure(:disk, "{error.unquoted()}. It may be done, or part done: run `bags recover`")
     }
   }
 

@@ -22,6 +22,8 @@ fn rank(
   rejected: Set<Pairing>,
   top: Top,
 ) -> List<Suggestion> {
+  require every other in others { other.version.id.side != case.version.id.side }
+
   claim every found in result {
     found.partner < others.size
       and not rejected.has(Pairing.of(case.version, others[found.partner].version))

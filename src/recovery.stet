@@ -45,6 +45,8 @@ fn Desk.scan_rejections(edit self) {
 }
 
 fn Desk.stray(edit self, folder: Str, name: Str) {
+  claim before io.Folder.remove(_, _, _) { file_trees.is_unfinished(name) }
+
   path = "{folder}/{name}"
 
   // This is the draft of a save that was killed. We have the lock, so nobody is still writing it.
