@@ -20,3 +20,22 @@
 4. A pairing that I rejected isn't suggested again unless its details change.
 5. A step that I was told is done stays done. One that was cut short is finished or undone, whole.
 6. Links that no interrupted step could have left are shown to a supervisor, and never guessed at.
+
+## Other rules
+- A new case takes the number after the highest that any name on the desk mentions. Filing twice
+  makes two cases, unless `--id` is given. Every other command is safe to repeat.
+- An id has one spelling: a capital B or C, and a number with no leading zero.
+- A case needs a description. Its tag, route and note are optional, and it can be amended in any stage.
+- A bag and a claim can be named in either order. `reject` is for two that are waiting, and `cancel`
+  for two that are matched or dispatched.
+- `handover` doesn't need a `dispatch` first, since an owner may collect at the desk.
+- Delivered and withdrawn cases never move again. A paired case has to be cancelled before it's
+  withdrawn.
+- `suggest` shows up to three partners for each case (`--top`), if they score above 0. A tie goes to
+  the lower number.
+- One misread character halves a tag's points, if five others agree. Fewer than three characters
+  score nothing. `KL123456` agrees with `0074123456` by its last six digits.
+- Descriptions are compared by their words, with a few English synonyms and plurals.
+- `list` and `suggest` leave out held cases, and warn on standard error that there are problems.
+- A damaged file is noticed when a command reads it. `recover` reads them all.
+- If one of the desk's folders is missing, nothing runs until `init` makes it again.
