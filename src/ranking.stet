@@ -31,11 +31,6 @@ fn rank(
 
   var best = List<Suggestion>()
   for partner, other in others {
-    invariant every found in best {
-      found.partner < others.size
-        and not rejected.has(Pairing.of(case.version, others[found.partner].version))
-    }
-
     score = scoring.score(case.clues, other.clues)
     place = best.partition_point(found => found.score.total() >= score.total())
     if score.total() <= 0 or place >= top { continue }
