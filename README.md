@@ -70,10 +70,10 @@ held while the rest of the desk carries on. A supervisor takes the lock with `fl
 These are about patterns of links, in memory. That the disk follows them is only tested.
 
 - No step of a move or a recovery removes a case's last link.
-- A pair's move is undone after its first link, and finished after its second.
+- A match, handover or cancellation is undone after its first link, and finished after its second.
 - Recovery takes any pattern that it doesn't call impossible to one where each case is in exactly
   one stage, and a pair is in the same one.
-- No move begins while a link pairs its bag or its claim with another case, so its new links never
+- No pair moves while a link pairs its bag or its claim with another case, so its new links never
   give a bag two claims, or a claim two bags. Recovery only links cases back to waiting.
 - A ranking leaves out every pairing that's among the rejections it was given. Saving and finding
   the rejections, and telling whether details have changed, are only tested.
