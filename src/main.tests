@@ -194,6 +194,68 @@ test "a copy isn't taken for a link, since removing it could lose an edit" with 
   })
 }
 
+// The rejection of B1 and C1, as `plant` files them.
+const rejection = "rejected/B1+C1.66603460c0773361.66603460c0773361"
+
+// Every set of links that a kill can leave for B1 and C1, written out from the order in README.md.
+fn every_leftover() -> List<Text> {
+  var all: List<Text> = [
+    "found/B1 withdrawn/B1",
+    "claimed/C1 withdrawn/C1",
+    "cancelling/B1+C1 cancelling/C1+B1",
+  ]
+  for (from, to) in [
+    ("waiting", "matched"),
+    ("matched", "dispatched"),
+    ("matched", "delivered"),
+    ("dispatched", "delivered"),
+    ("matched", "cancelling"),
+    ("dispatched", "cancelling"),
+    ("cancelling", "waiting"),
+  ] {
+    (old_bag, old_claim) = pair_paths(from)
+    (new_bag, new_claim) = pair_paths(to)
+    saved = if to == "waiting" { rejection } else { "" }
+    all.push("{old_bag} {new_bag} {old_claim} {saved}")
+    all.push("{old_bag} {new_bag} {old_claim} {new_claim} {saved}")
+    all.push("{new_bag} {old_claim} {new_claim} {saved}")
+  }
+
+  all
+}
+
+fn pair_paths(stage: Str) -> (Text, Text) {
+  if stage == "waiting" { return ("found/B1", "claimed/C1") }
+  ("{stage}/B1+C1", "{stage}/C1+B1")
+}
+
+// Those of `paths` that are this case's links in a stage.
+fn paths_of(id: Str, paths: Str) -> List<Text> {
+  paths.words()
+    .filter(path => path.contains("/{id}") and not path.starts_with("rejected/"))
+    .map(path => copy path)
+}
+
+test "a copy in place of either name of either case stops any recovery" with scenarios {
+  (leftover, id) = (each(every_leftover()), each("B1", "C1"))
+  [old_name, new_name] = paths_of(id, leftover) else return
+  copied = each(old_name, new_name)
+  with_desk(() => {
+    plant(leftover)
+    main_host().run_function(() => {
+      // A save swaps a new file in. `write_file` would edit the one that both names share.
+      top = io.Folder.open_to_edit("desk")
+      top.save(copied, top.read(copied).replace("pram", "pram with a bell"))
+      expect top.read(old_name) != top.read(new_name)
+    })
+
+    before = names()
+    result = run_command("recover")
+    expect result.exit_code == 4 and result.stdout.contains(": {id}'s names are different files\n")
+    expect names() == before
+  })
+}
+
 test "damaged, stray and lost files are listed" with scenarios {
   with_desk(() => {
     plant("")

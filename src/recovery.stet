@@ -76,6 +76,8 @@ fn Desk.hold_lost_cases(edit self) {
 }
 
 fn Desk.repair(edit self, group: Group, cases: Cases, pattern: Pattern) {
+  claim before Desk.settle(_, _, _) { are_links_not_copies(group) }
+
   if @doubt(group) is some(reason) { return @keep_for_supervisor(group, reason) }
   summary = match read_pattern(pattern) {
     :finish(move, _) => "finished the {move.title} of {cases}"
@@ -87,17 +89,34 @@ fn Desk.repair(edit self, group: Group, cases: Cases, pattern: Pattern) {
   @repairs.push(summary)
 }
 
+// The disk has said that any two names of one case are the same file.
+spec fn are_links_not_copies(group: Group) -> Bool {
+  every one in group.links {
+    every other in group.links {
+      if one.id == other.id and one != other { Desk.is_same_file(_, one, other) returned true }
+    }
+  }
+}
+
+fn Desk.is_same_file(self, one: Link, other: Link) -> Bool {
+  files = [one, other].map(link => {
+    file_details.metadata_in(@top, link.path()) else fail @top.error(link.path(), :missing)
+  })
+
+  files[0].is_same_file(files[1])
+}
+
 // Why these files can't be trusted, though their names are in a possible pattern.
 fn Desk.doubt(self, group: Group) -> Text? {
+  claim if succeeds and result is none { are_links_not_copies(group) }
+
   // A case's names are links to one file. If they aren't, a person made them, and removing one
   // could lose what they wrote.
-  for id in group.ids {
-    files = group.links.filter(link => link.id == id).map(link => {
-      file_details.metadata_in(@top, link.path()) else fail @top.error(link.path(), :missing)
-    })
-
-    if not files.all(file => file.is_same_file(files[0])) {
-      return "{id}'s names are different files"
+  for one in group.links {
+    for other in group.links {
+      if one.id == other.id and one != other and not @is_same_file(one, other) {
+        return "{one.id}'s names are different files"
+      }
     }
   }
 
