@@ -106,14 +106,27 @@ fn Desk.rejected_ids(self) -> List<Id> {
   @rejected.keys().flat_map(pairing => Cases.pair(pairing.pair).ids())
 }
 
+// Some link has this id as its own or its partner's, or some rejection has it.
+spec fn Desk.mentions(self, id: Id) -> Bool {
+  (any link in @links {
+    link.id == id or (link.id.side != id.side and link.partner == id.number)
+  }) or any pairing in @rejected { pairing.pair.id(id.side) == id }
+}
+
 // Every id that a name on the desk mentions.
 fn Desk.ids_in_use(self) -> List<Id> {
+  claim every id: Id {
+    if @mentions(id) { result.has(id) }
+  }
+
   @links.map(link => link.id) + @links.filter_map(link => link.partner_id()) + @rejected_ids()
 }
 
 pub fn Desk.is_in_use(self, id: Id) -> Bool { @ids_in_use().has(id) }
 
 pub fn Desk.next_id(self, side: Side) -> Id {
+  claim if succeeds { result.side == side and not @mentions(result) }
+
   highest = @ids_in_use().filter(id => id.side == side).map(id => Int(id.number)).max() else 0
   number = highest.checked_add(1) else fail Refusal { reason: "choose an id with --id" }
   Id { side, number }
@@ -121,6 +134,13 @@ pub fn Desk.next_id(self, side: Side) -> Id {
 
 // The new file appears whole or not at all.
 pub fn Desk.file(edit self, new: Details) {
+  // A new case never takes another's id, even if all that's left of that one is a mention.
+  claim before io.Folder.save_new(_, _, _, _, is_durable) {
+    is_durable and not (old self).mentions(new.id)
+  }
+
+  claim never uses files except [io.Folder.save_new]
+
   if @is_in_use(new.id) { fail Refusal { reason: "{new.id} is another case's id" } }
   link = Cases.single(new.id).link(new.id.side, :waiting)
   @top.save_new(link.path(), new.encode())

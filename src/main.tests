@@ -160,6 +160,8 @@ test "any other command recovers first, and says so" with scenarios {
   })
 }
 
+const one_problem = "`bags recover` lists 1 problem for a supervisor"
+
 test "an impossible pattern is listed and left alone, and other cases carry on" with scenarios {
   with_desk(() => {
     plant("matched/B1+C1 matched/C1+B1 matched/C2+B1")
@@ -176,10 +178,10 @@ test "an impossible pattern is listed and left alone, and other cases carry on" 
         """,
     }
 
-    warning = "`bags recover` lists 1 problem for a supervisor"
-    expect run_command("reject B2 C2") == refused("C2 is held for a supervisor\nbags: {warning}")
+    expect run_command("reject B2 C2")
+      == refused("C2 is held for a supervisor\nbags: {one_problem}")
     expect run_command("list")
-      == CommandResult { stdout: "B2  found      skis\n", stderr: "bags: {warning}\n" }
+      == CommandResult { stdout: "B2  found      skis\n", stderr: "bags: {one_problem}\n" }
     expect names() == before
   })
 }
@@ -273,6 +275,22 @@ test "damaged, stray and lost files are listed" with scenarios {
 
       """
     expect run_command("claim cot").stdout == "C3\n"
+  })
+}
+
+test "a lost case's id isn't given to another while a link names it" with scenarios {
+  (paths, command, lost, next) = each(
+    ("matched/B1+C7", "claim", "C7", "C8"),
+    ("delivered/C1+B7", "found", "B7", "B8"),
+    ("rejected/B1+C7.0000000000000000.0000000000000000 found/B1", "claim", "C7", "C8"),
+  )
+  with_desk(() => {
+    plant(paths)
+    before = names()
+    expect run_command("{command} cot --id {lost}")
+      == refused("{lost} is held for a supervisor\nbags: {one_problem}")
+    expect names() == before
+    expect run_command("{command} cot").stdout == "{next}\n"
   })
 }
 
