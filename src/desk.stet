@@ -74,6 +74,8 @@ pub fn Desk.find(self, id: Id) -> Link {
 }
 
 pub fn Desk.read(self, link: Link) -> Details {
+  claim if succeeds { result.id == link.id and Details.decode returned result }
+
   saved = @top.read(link.path()) catch e {
     if e.reason is not :denied | :is_folder | :not_file | :link { fail e }
     fail Unreadable { link, reason: "{e.reason}" }
@@ -172,7 +174,15 @@ pub fn Desk.advance(edit self, cases: Cases, move: Move) {
     moved == cases and survey.obstacle(old @links, cases, move.from) is none
   }
 
-  // A case whose file is damaged doesn't move.
+  // A case that's held doesn't move, and nor does one whose file is damaged.
+  claim before Desk.perform(_, _, _, _) {
+    every id: Id {
+      if cases.has(id) {
+        not (old @held).has(id) and Desk.read(_, cases.link(id.side, move.from)) returned _
+      }
+    }
+  }
+
   for id in cases.ids() { _ = @read(@find(id)) }
   if survey.obstacle(@links, cases, move.from) is some(link) { fail Refusal.at(link) }
   pattern = match cases {

@@ -110,6 +110,10 @@ fn names() -> Text {
     .join(" ")
 }
 
+fn read_link(path: Str) -> Text {
+  main_host().run_function(() => io.Folder.open_to_read("desk").read_text(path))
+}
+
 // Files B1, B2, C1 and C2, and then gives the cases that `paths` mentions just those links.
 fn plant(paths: Str) {
   for command in ["found pram", "found skis", "claim pram", "claim skis"] { _ = bags(command) }
@@ -445,12 +449,41 @@ table Write | command: Str                  | start: Str {
   amend     | "amend B1 --description skis" | ""
   reject    | "reject B1 C1"                | ""
   withdraw  | "withdraw C1"                 | ""
+  discard   | "withdraw B1"                 | ""
   confirm   | "match B1 C1"                 | ""
   dispatch  | "dispatch B1 C1"              | "matched/B1+C1 matched/C1+B1"
   collect   | "handover B1 C1"              | "matched/B1+C1 matched/C1+B1"
   deliver   | "handover B1 C1"              | "dispatched/B1+C1 dispatched/C1+B1"
   cancel    | "cancel B1 C1"                | "matched/B1+C1 matched/C1+B1"
   recall    | "cancel B1 C1"                | "dispatched/B1+C1 dispatched/C1+B1"
+}
+
+test "no command changes a case whose file is damaged" with scenarios {
+  (write, id) = (each(Write.all), each("B1", "C1"))
+  if not write.command.contains(id) { return }
+  damage = each("", `{"id": "C2", "description": "skis"}`)
+  with_desk(() => {
+    plant(write.start)
+    before = names()
+    path = paths_of(id, before)[0]
+    write_file("desk/{path}", damage)
+    result = run_command(write.command)
+    expect result.exit_code == 1 and result.stderr.starts_with("bags: can't read {path}: ")
+    expect names() == before and read_link(path) == damage
+  })
+}
+
+test "recovery doesn't move a case whose file is damaged" with scenarios {
+  (leftover, id) = (each(every_leftover()), each("B1", "C1"))
+  [path, ..] = paths_of(id, leftover) else return
+  with_desk(() => {
+    plant(leftover)
+    main_host().run_function(() => io.Folder.open_to_edit("desk").open_to_write(path).resize(9))
+    before = names()
+    result = run_command("recover")
+    expect result.exit_code == 4 and result.stdout.contains(": can't read ")
+    expect names() == before
+  })
 }
 
 test "after a kill, a power cut or a disk fault, a command is done whole or not at all"

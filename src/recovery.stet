@@ -76,7 +76,7 @@ fn Desk.hold_lost_cases(edit self) {
 }
 
 fn Desk.repair(edit self, group: Group, cases: Cases, pattern: Pattern) {
-  claim before Desk.settle(_, _, _) { are_links_not_copies(group) }
+  claim before Desk.settle(_, _, _) { are_links_not_copies(group) and are_all_read(group) }
 
   if @doubt(group) is some(reason) { return @keep_for_supervisor(group, reason) }
   summary = match read_pattern(pattern) {
@@ -98,6 +98,10 @@ spec fn are_links_not_copies(group: Group) -> Bool {
   }
 }
 
+spec fn are_all_read(group: Group) -> Bool {
+  every link in group.links { Desk.read(_, link) returned _ }
+}
+
 fn Desk.is_same_file(self, one: Link, other: Link) -> Bool {
   files = [one, other].map(link => {
     file_details.metadata_in(@top, link.path()) else fail @top.error(link.path(), :missing)
@@ -108,7 +112,7 @@ fn Desk.is_same_file(self, one: Link, other: Link) -> Bool {
 
 // Why these files can't be trusted, though their names are in a possible pattern.
 fn Desk.doubt(self, group: Group) -> Text? {
-  claim if succeeds and result is none { are_links_not_copies(group) }
+  claim if succeeds and result is none { are_links_not_copies(group) and are_all_read(group) }
 
   // A case's names are links to one file. If they aren't, a person made them, and removing one
   // could lose what they wrote.
