@@ -159,6 +159,9 @@ pub fn Desk.pairing(self, pair: Pair, stage: Stage) -> Pairing {
   Pairing.of(Version.of(bag), Version.of(claimed))
 }
 
+// Whether these two have been rejected, with any details.
+fn Desk.has_rejection(self, pair: Pair) -> Bool { @rejected.any(pairing => pairing.pair == pair) }
+
 pub fn Desk.reject(edit self, pair: Pair, stage: Stage) {
   pairing = @pairing(pair, stage)
   if @rejected.has(pairing) { return }

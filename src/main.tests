@@ -307,6 +307,27 @@ test "a cancellation isn't finished without its rejection" with scenarios {
   })
 }
 
+test "a pair that's part way back to waiting needs a supervisor if its rejection is gone"
+    with scenarios {
+  leftover = each(every_leftover().filter(paths => paths.contains(rejection)))
+  replacement = each("", rejection.replace("C1", "C2"), rejection.replace("B1", "B2"), rejection)
+  with_desk(() => {
+    plant("{leftover.replace(rejection, replacement)} found/B2 claimed/C2")
+    before = names()
+    result = run_command("recover")
+    if replacement == rejection {
+      expect result.exit_code == 0 and names() == cancelled
+    } else {
+      expect result.stdout.starts_with(
+        "for a supervisor: B1, C1: the cancellation's rejection is missing\n"
+      )
+      expect result.exit_code == 4 and names() == before
+    }
+
+    expect not run_command("suggest").stdout.contains("B1")
+  })
+}
+
 test "a pair moves toward delivery, and each command can be repeated" with scenarios {
   with_desk(() => {
     plant("")

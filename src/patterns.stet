@@ -50,6 +50,9 @@ pub fn Pattern.of(self, side: Side) -> Stages {
   }
 }
 
+// A cancelled pair has begun to go back to waiting, and hasn't finished.
+pub fn Pattern.is_returning(self) -> Bool { @bag.has(:waiting) and @claim.has(:cancelling) }
+
 pub type Step = link(side: Side, from: Stage, to: Stage) | unlink(side: Side, stage: Stage)
 
 pub fn Pattern.after(self, step: Step) -> Pattern {

@@ -79,6 +79,13 @@ fn Desk.repair(edit self, group: Group, cases: Cases, pattern: Pattern) {
   claim before Desk.settle(_, _, _) { are_links_not_copies(group) and are_all_read(group) }
 
   if @doubt(group) is some(reason) { return @keep_for_supervisor(group, reason) }
+
+  // A cancellation links its rejection before either case, so no kill leaves these links. To finish
+  // it would have the two suggested again.
+  if pattern.is_returning() and cases is :pair(pair) and not @has_rejection(pair) {
+    return @keep_for_supervisor(group, "the cancellation's rejection is missing")
+  }
+
   summary = match read_pattern(pattern) {
     :finish(move, _) => "finished the {move.title} of {cases}"
     :undo(move, _) => "undid the {move.title} of {cases}"
