@@ -130,6 +130,8 @@ fn is_in(desk: Desk, cases: Cases, stage: Stage) -> Bool {
 
 // Does nothing if the cases are there already, so a clerk can repeat a command that was cut short.
 fn move_to(edit desk: Desk, cases: Cases, stage: Stage) {
+  proved require stage is not :waiting
+
   if is_in(desk, cases, stage) { return }
   first = desk.find(cases.ids()[0])
   move = Move.all.first_where(move => move.from == first.folder.stage and move.to == stage)
@@ -154,6 +156,8 @@ fn is_rejected(desk: Desk, pair: Pair) -> Bool {
 }
 
 pub fn hand_over(edit desk: Desk, one: Id, other: Id, stage: Stage) -> Text {
+  proved require stage is :dispatched | :delivered
+
   pair = pair_of(one, other)
   move_to(edit desk, :pair(pair), stage)
   "{pair} are {stage.name}\n"

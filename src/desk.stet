@@ -154,6 +154,18 @@ pub fn Desk.amend(self, new: Details) { @top.save(@find(new.id).path(), new.enco
 
 // The pairing of these two cases as they are now, read from their files in `stage`.
 pub fn Desk.pairing(self, pair: Pair, stage: Stage) -> Pairing {
+  claim if succeeds { result.pair == pair }
+  claim if succeeds {
+    any Desk.read(_, _) returned bag {
+      any Desk.read(_, _) returned claimed {
+        bag.id == pair.id(:bag)
+          and claimed.id == pair.id(:claim)
+          and result.bag_digest == Version.of(bag).digest
+          and result.claim_digest == Version.of(claimed).digest
+      }
+    }
+  }
+
   bag = @read(Cases.pair(pair).link(:bag, stage))
   claimed = @read(Cases.pair(pair).link(:claim, stage))
   Pairing.of(Version.of(bag), Version.of(claimed))
@@ -163,6 +175,14 @@ pub fn Desk.pairing(self, pair: Pair, stage: Stage) -> Pairing {
 fn Desk.has_rejection(self, pair: Pair) -> Bool { @rejected.any(pairing => pairing.pair == pair) }
 
 pub fn Desk.reject(edit self, pair: Pair, stage: Stage) {
+  claim if succeeds { @has_rejection(pair) }
+  claim if succeeds {
+    last Desk.pairing(_, pair, stage) returned current
+      and @rejected.has(current)
+      and ((old @rejected).has(current)
+        or Desk.link(_, _, rejected_folder, current.path()) returned _)
+  }
+
   pairing = @pairing(pair, stage)
   if @rejected.has(pairing) { return }
   @link(Cases.pair(pair).link(:bag, stage).path(), rejected_folder, pairing.path())
@@ -172,6 +192,7 @@ pub fn Desk.reject(edit self, pair: Pair, stage: Stage) {
 // Links the cases into the move's next stage, and leaves the rest to the code that recovers.
 pub fn Desk.advance(edit self, cases: Cases, move: Move) {
   require (cases is :single(_)) == (move is :withdraw)
+  proved require move is not :release  // That's left to `settle`, which saves the rejection first.
 
   claim before Desk.perform(_, moved, _, _) {
     moved == cases and survey.obstacle(old @links, cases, move.from) is none
@@ -213,6 +234,12 @@ pub fn Desk.advance(edit self, cases: Cases, move: Move) {
 // it.
 fn Desk.link(self, from: Str, folder: Str, to: Str) {
   claim after file_details.make_hard_link_in(_, _, _) returned _ { io.Folder.sync called }
+  claim if succeeds { file_details.make_hard_link_in(_, from, to) returned _ }
+  claim if succeeds {
+    after file_details.make_hard_link_in(_, _, _) returned _ {
+      io.Folder.sync(_, folder) returned _
+    }
+  }
 
   file_details.make_hard_link_in(@top, from, to)
   @top.sync(folder)
@@ -221,6 +248,10 @@ fn Desk.link(self, from: Str, folder: Str, to: Str) {
 // Takes one step, which the caller has to prove safe, and returns the new pattern.
 fn Desk.perform(self, cases: Cases, pattern: Pattern, step: Step) -> Pattern {
   proved require pattern.allows(step)
+  proved require if cases is :pair(pair)
+      and (step is :link(_, _, :waiting) or pattern.is_returning()) {
+    @has_rejection(pair)
+  }
 
   match step {
     :link(side, from, to) => {

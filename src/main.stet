@@ -22,6 +22,14 @@ claim never uses files except [
   Desk.stray,
 ]
 
+// Before the first of a cancelled pair is linked back to waiting, the two are rejected with the
+// details that they have then. `perform` requires a rejection for each later step too.
+claim before Desk.perform(_, cases, pattern, step) inside Desk.advance, Desk.repair {
+  if cases is :pair(pair) and step is :link(_, _, :waiting) and not pattern.is_returning() {
+    Desk.reject(_, pair, :cancelling) returned _
+  }
+}
+
 // Tracks found bags and passengers' claims, as files in folders that are named for their stages.
 data Options {
   desk: cli.File?,  // the desk's folder, if it isn't ./desk

@@ -102,6 +102,13 @@ pub fn read_pattern(pattern: Pattern) -> Reading {
     }
   }
 
+  // The way back to waiting has only one first step.
+  claim if result is :finish(_, next) | :undo(_, next) and not pattern.is_returning() {
+    if next is :link(_, _, _) or pattern.after(next).is_returning() {
+      next is :link(:bag, :cancelling, :waiting)
+    }
+  }
+
   match (pattern.bag.place(), pattern.claim.place()) {
     (place, :nowhere) => read_single(:bag, place)
     (:nowhere, place) => read_single(:claim, place)

@@ -140,8 +140,12 @@ fn Desk.doubt(self, group: Group) -> Text? {
 
 // Takes the steps that the pattern calls for, until the cases are at rest.
 fn Desk.settle(edit self, cases: Cases, start: Pattern) {
+  proved require if start.is_returning() and cases is :pair(pair) { @has_rejection(pair) }
+
   var pattern = start
   loop {
+    invariant if pattern.is_returning() and cases is :pair(pair) { @has_rejection(pair) }
+
     match read_pattern(pattern) {
       :at_rest(stage) => return @links.extend(cases.ids().map(id => cases.link(id.side, stage)))
       :finish(_, next) | :undo(_, next) => {
