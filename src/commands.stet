@@ -104,6 +104,10 @@ fn candidates(edit desk: Desk, folder: Folder) -> List<Candidate> {
 
 // Looks for partners for one case, or else for every waiting claim.
 pub fn suggest(edit desk: Desk, only: Id?, top: Top) -> Search {
+  claim if succeeds {
+    every pairing in (old desk).rejected { result.rejected.has(pairing) }
+  }
+
   cases: List<Candidate> = match only {
     some(id) => [Candidate.of(desk.read(waiting_link(desk, id)))]
     none => candidates(edit desk, :claimed)

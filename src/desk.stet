@@ -39,6 +39,10 @@ pub type Desk {
   pub readonly problems: List<Problem> = [],
   pub readonly repairs: List<Text> = [],  // what recovery finished or undid
 }
+  // No rejection is ever forgotten.
+  claim every method {
+    every pairing in old @rejected { @rejected.has(pairing) }
+  }
 
 fn folder_names() -> List<Text> {
   Folder.all.map(folder => copy folder.name) + [rejected_folder]
@@ -51,6 +55,8 @@ pub fn create(path: Path) {
 }
 
 pub fn Desk.open(path: Path) -> Desk {
+  claim if succeeds { has_saved_rejections(result.rejected) }
+
   top = io.Folder.open_to_edit(path) catch io.Error { reason: :missing, .. } {
     fail NotADesk { path: "{path}" }
   }

@@ -30,6 +30,10 @@ claim before Desk.perform(_, cases, pattern, step) inside Desk.advance, Desk.rep
   }
 }
 
+// Each ranking is given every rejection that this run found in the desk's folder.
+claim before Search.report(search) { desk.has_saved_rejections(search.rejected) }
+claim never uses ranking.rank except [Search.report]
+
 // Tracks found bags and passengers' claims, as files in folders that are named for their stages.
 data Options {
   desk: cli.File?,  // the desk's folder, if it isn't ./desk

@@ -34,6 +34,20 @@ pub fn Pairing.of(one: Version, other: Version) -> Pairing {
   }
 }
 
+// So a rejection holds whether a search starts from the bag or from the claim.
+pub proof fn a_pairing_is_the_same_from_both_sides(one: Version, other: Version) {
+  require one.id.side != other.id.side
+
+  claim Pairing.of(one, other) == Pairing.of(other, one)
+}
+
+pub proof fn only_the_tag_route_and_description_count(was: Details, now: Details) {
+  require was.id == now.id, was.tag == now.tag, was.route == now.route
+  require was.description == now.description
+
+  claim Version.of(was) == Version.of(now)
+}
+
 pub fn Pairing.name(self) -> Text {
   "{@pair.id(:bag)}+{@pair.id(:claim)}.{@bag_digest.hex(16)}.{@claim_digest.hex(16)}"
 }

@@ -9,6 +9,8 @@ pub type Top = Int where it >= 1
 pub type Candidate { version: Version, clues: Clues, description: Text }
 
 pub fn Candidate.of(case: Details) -> Candidate {
+  claim result.version == Version.of(case)
+
   Candidate { version: Version.of(case), clues: Clues.of(case), description: case.description }
 }
 
@@ -51,6 +53,10 @@ pub data Search {
 }
 
 pub fn Search.report(self) -> Text {
+  claim before rank(_, others, rejected, _) {
+    identical(others, @others) and identical(rejected, @rejected)
+  }
+
   var rows = List<List<Text>>()
   for case in @cases {
     for found in rank(case, @others, @rejected, @top) {

@@ -2,6 +2,8 @@
 part of desk
 
 fn Desk.recover(edit self) {
+  claim if succeeds { has_saved_rejections(@rejected) }
+
   // A run that was killed may have left a link that's only in memory. It has to reach the disk
   // before we remove another name on the strength of it.
   for name in folder_names() { @top.sync(name) }
@@ -34,8 +36,24 @@ fn Desk.scan_stages(edit self) -> List<Link> {
   found
 }
 
+// The folder of rejections has been listed, and each name in it that reads as one is in this set.
+pub spec fn has_saved_rejections(rejected: Set<Pairing>) -> Bool {
+  any io.Folder.list_names(_, folder) returned names {
+    folder == rejected_folder and every name in names {
+      if Pairing.parse(name) is some(pairing) { rejected.has(pairing) }
+    }
+  }
+}
+
 fn Desk.scan_rejections(edit self) {
-  for name in @top.list_names(rejected_folder) {
+  claim if succeeds { has_saved_rejections(@rejected) }
+
+  names = @top.list_names(rejected_folder)
+  for at, name in names {
+    invariant every seen in names[..at] {
+      if Pairing.parse(seen) is some(pairing) { @rejected.has(pairing) }
+    }
+
     if Pairing.parse(name) is some(pairing) {
       @rejected.add(pairing)
     } else {
