@@ -282,6 +282,46 @@ test "damaged, stray and lost files are listed" with scenarios {
   })
 }
 
+test "a killed save's draft is removed, but a folder with such a name is only listed"
+    with scenarios {
+  folder = each("found", "rejected")
+  with_desk(() => {
+    plant("")
+    write_file("desk/found/.B3.08a60607b54d8395.saving~", "")
+    photo = "{folder}/.partial-tree-of-photos/pram.jpg"
+    write_file("desk/{photo}", "a photo")
+    expect run_command("recover") == CommandResult {
+      exit_code: 4,
+      stdout: """
+        for a supervisor: a name isn't one that the desk makes
+          {folder}/.partial-tree-of-photos
+        4 cases in order, 1 problem
+
+        """,
+    }
+
+    expect not names().contains("saving") and read_link(photo) == "a photo"
+    expect run_command("match B1 C1").exit_code == 0
+  })
+}
+
+test "a folder or a symbolic link with a case's name is held, and the desk carries on"
+    with scenarios {
+  with_desk(() => {
+    plant("")
+    write_file("desk/found/B3/pram.jpg", "")
+    main_host().run_function(() => file_details.make_symlink("C1", "desk/claimed/C3"))
+    expect run_command("recover").stdout == """
+      for a supervisor: B3: can't read found/B3: it's a folder
+        found/B3
+      for a supervisor: C3: can't read claimed/C3: it's a symbolic link, which isn't followed
+        claimed/C3
+      4 cases in order, 2 problems
+
+      """
+  })
+}
+
 test "a lost case's id isn't given to another while a link names it" with scenarios {
   (paths, command, lost, next) = each(
     ("matched/B1+C7", "claim", "C7", "C8"),

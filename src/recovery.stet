@@ -68,7 +68,7 @@ fn Desk.stray(edit self, folder: Str, name: Str) {
   path = "{folder}/{name}"
 
   // This is the draft of a save that was killed. We have the lock, so nobody is still writing it.
-  if file_trees.is_unfinished(name) { return @top.remove(path) }
+  if file_trees.is_unfinished(name) and @top.stat(path)?.kind == :file { return @top.remove(path) }
   @problems.push(Problem { reason: "a name isn't one that the desk makes", paths: [path] })
 }
 
