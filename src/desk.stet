@@ -35,7 +35,8 @@ pub type Desk {
   lock: io.Lock,
   pub readonly links: List<Link> = [],
   pub readonly rejected: Set<Pairing> = Set(),
-  held: Set<Id> = Set(),  // cases that have a problem, which no command may change
+  held: Set<Id> = Set(),     // cases that have a problem, which no command may change
+  stray_ids: List<Id> = [],  // the ids in names that the desk doesn't make, such as B7.bak
   pub readonly problems: List<Problem> = [],
   pub readonly repairs: List<Text> = [],  // what recovery finished or undid
 }
@@ -135,7 +136,8 @@ pub fn Desk.is_in_use(self, id: Id) -> Bool { @ids_in_use().has(id) }
 pub fn Desk.next_id(self, side: Side) -> Id {
   claim if succeeds { result.side == side and not @mentions(result) }
 
-  highest = @ids_in_use().filter(id => id.side == side).map(id => Int(id.number)).max() else 0
+  ids = @ids_in_use() + @stray_ids
+  highest = ids.filter(id => id.side == side).map(id => Int(id.number)).max() else 0
   number = highest.checked_add(1) else fail Refusal { reason: "choose an id with --id" }
   Id { side, number }
 }

@@ -338,6 +338,14 @@ test "a lost case's id isn't given to another while a link names it" with scenar
   })
 }
 
+test "a new case is numbered after one that was renamed by hand" with scenarios {
+  stray = each("found/B7.bak", "found/B7~", "matched/C9+B7 (copy)", "rejected/B7+C9")
+  with_desk(() => {
+    write_file("desk/{stray}", "")
+    expect run_command("found cot").stdout == "B8\n"
+  })
+}
+
 test "a cancellation isn't finished without its rejection" with scenarios {
   with_desk(() => {
     plant(Leftover.cancel_halfway.paths)

@@ -62,6 +62,8 @@ fn Desk.scan_rejections(edit self) {
   }
 }
 
+const id_separators = ascii_set_where(c => not (c.is_letter() or c.is_digit()))
+
 fn Desk.stray(edit self, folder: Str, name: Str) {
   claim before io.Folder.remove(_, _, _) { file_trees.is_unfinished(name) }
 
@@ -70,6 +72,7 @@ fn Desk.stray(edit self, folder: Str, name: Str) {
   // This is the draft of a save that was killed. We have the lock, so nobody is still writing it.
   if file_trees.is_unfinished(name) and @top.stat(path)?.kind == :file { return @top.remove(path) }
   @problems.push(Problem { reason: "a name isn't one that the desk makes", paths: [path] })
+  @stray_ids.append(name.split_in(id_separators).filter_map(word => Id.read(word)))
 }
 
 fn Desk.hold(edit self, group: Group, reason: Str) {
