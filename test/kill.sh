@@ -57,17 +57,16 @@ after_killed_recovery() {
   cmp -s now "${start%.desk}.state" || fail "the next recovery decided otherwise: $(cat now)"
 }
 
-# check PATTERNS COMMAND...
+# kill_command PATTERNS COMMAND...
 # PATTERNS is how many the command passes through, which shows that the kills reached every step.
-check() {
+kill_command() {
   patterns=$1
   shift
   command=$*
-  rm -rf leftovers && mkdir leftovers
+  mkdir leftovers
   copy desk before
   state > old
   bags "$@" > /dev/null
-  copy desk after
   state > new
 
   kill_everywhere before after_killed_command "$@"
@@ -76,7 +75,17 @@ check() {
   for left in $(ls leftovers | grep desk); do
     kill_everywhere "leftovers/$left" after_killed_recovery recover
   done
-  copy after desk
+}
+
+# The kills run side by side, each command's on its own copy, while this desk takes the command whole.
+checks=
+check() {
+  folder=$(mktemp -d -p .)
+  cp -a desk "$folder"
+  (cd "$folder"; kill_command "$@") &
+  checks="$checks $!"
+  shift
+  bags "$@" > /dev/null
 }
 
 bags init
@@ -104,3 +113,7 @@ check 3 handover B1 C1
 # An owner collects at the desk, with no dispatch.
 for command in "found cot" "claim cot" "match B3 C3"; do bags $command > /dev/null; done
 check 3 handover B3 C3
+
+status=0
+for pid in $checks; do wait "$pid" || status=1; done
+exit $status
