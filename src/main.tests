@@ -262,6 +262,44 @@ test "a copy in place of either name of either case stops any recovery" with sce
   })
 }
 
+test "with one link more or less than a kill leaves, recovery doesn't guess" with scenarios {
+  set_time_limit(300s)
+  paired = ["matched", "dispatched", "delivered", "cancelling"]
+  toggles = ["found/B1", "claimed/C1", "withdrawn/B1", "withdrawn/C1"].map(path => copy path)
+    + paired.flat_map(stage => ["B1+C1", "C1+B1", "B1+C2", "B2+C1"].map(name => "{stage}/{name}"))
+  leftover = each(every_leftover().filter(paths => paths.contains("+")))
+  toggle = each(toggles)
+  paths = if leftover.contains(toggle) {
+    leftover.replace(toggle, "")
+  } else {
+    "{leftover} {toggle}"
+  }
+
+  at_rest = ["waiting", "matched", "dispatched", "delivered"].map(stage => {
+    (bag, other) = pair_paths(stage)
+    "{bag} {other}"
+  })
+
+  // An earlier rejection may be beside any pattern.
+  is_possible = (every_leftover() + at_rest).any(known => {
+    path_set(paths) == path_set(known) or path_set(paths) == path_set("{known} {rejection}")
+  })
+
+  with_desk(() => {
+    plant("{paths} found/B2 claimed/C2")
+    before = names()
+    exit_code = run_command("recover").exit_code
+    if is_possible {
+      expect exit_code == 0
+      expect at_rest.has((paths_of("B1", names()) + paths_of("C1", names())).join(" "))
+    } else {
+      expect exit_code == 4 and names() == before
+    }
+  })
+}
+
+fn path_set(paths: Str) -> Set<Text> { Set.of(paths.words().map(path => copy path)) }
+
 test "damaged, stray and lost files are listed" with scenarios {
   with_desk(() => {
     plant("")
@@ -539,6 +577,18 @@ test "no command changes a case whose file is damaged" with scenarios {
     result = run_command(write.command)
     expect result.exit_code == 1 and result.stderr.starts_with("bags: can't read {path}: ")
     expect names() == before and read_link(path) == damage
+  })
+}
+
+test "no command changes a held case" with scenarios {
+  write = each(Write.all.filter(write => write is not :file))
+  with_desk(() => {
+    start = if write.start == "" { "found/B1 claimed/C1" } else { write.start }
+    plant("{start} delivered/B2+C1 delivered/C2+B1")
+    before = names()
+    result = run_command(write.command)
+    expect result.exit_code == 1 and result.stderr.contains("1 is held for a supervisor\n")
+    expect names() == before
   })
 }
 

@@ -37,7 +37,13 @@ fn Stage.bit(self) -> u8 { u8(1) << Int(self) }
 pub fn only(stage: Stage) -> Stages { Stages { bits: stage.bit() } }
 pub fn Stages.has(self, stage: Stage) -> Bool { (@bits & stage.bit()) != 0 }
 pub fn Stages.is_empty(self) -> Bool { @bits == 0 }
-pub fn Stages.plus(self, stage: Stage) -> Stages { Stages { bits: @bits | stage.bit() } }
+
+pub fn Stages.plus(self, stage: Stage) -> Stages {
+  claim every other: Stage { result.has(other) == (other == stage or @has(other)) }
+
+  Stages { bits: @bits | stage.bit() }
+}
+
 pub fn Stages.minus(self, stage: Stage) -> Stages { Stages { bits: @bits & ~stage.bit() } }
 
 // Where a bag and its claim have links. For a case by itself, the other side is empty.

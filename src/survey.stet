@@ -1,6 +1,6 @@
 // Sorts all of a desk's links into groups that belong together, and says what each group means.
 import ./links { Cases, Id, Link, Pair }
-import ./patterns { Pattern, Stage, read_pattern }
+import ./patterns { Pattern, Side, Stage, read_pattern }
 
 // Why a group of links needs a supervisor.
 pub table Fault | text: Str {
@@ -44,6 +44,18 @@ pub fn groups(links: [Link]) -> List<Group> {
 }
 
 pub fn Group.examine(self) -> Finding {
+  // A group is only left as it is if all its links are in one stage, and each case's in one folder.
+  claim if result is :at_rest {
+    every one in @links {
+      every other in @links {
+        one.folder.stage == other.folder.stage
+          and (one.id != other.id or one.folder == other.folder)
+      }
+    }
+  }
+
+  claim if result is :interrupted(_, pattern) { describes(pattern, @links) }
+
   if not @links.all(link => link.suits_folder()) { return :impossible(:misfiled) }
   cases: Cases = match @ids {
     [id] => :single(id)
@@ -63,9 +75,23 @@ pub fn Group.examine(self) -> Finding {
   }
 }
 
+// The pattern has each of these links, and no others.
+spec fn describes(pattern: Pattern, links: [Link]) -> Bool {
+  every side: Side {
+    every stage: Stage {
+      pattern.of(side).has(stage)
+        == any link in links { link.id.side == side and link.folder.stage == stage }
+    }
+  }
+}
+
 fn Group.pattern(self) -> Pattern {
+  claim describes(result, @links)
+
   var pattern = Pattern {}
-  for link in @links {
+  for at, link in @links {
+    invariant describes(pattern, @links[..at])
+
     match link.id.side {
       :bag => pattern.bag = pattern.bag.plus(link.folder.stage)
       :claim => pattern.claim = pattern.claim.plus(link.folder.stage)
