@@ -50,6 +50,8 @@ fn folder_names() -> List<Text> {
 }
 
 pub fn create(path: Path) {
+  claim never uses files except [io.Folder.open_or_create, io.Folder.lock, io.Folder.make_folders]
+
   top = io.Folder.open_or_create(path)
   _lock = top.lock()
   for name in folder_names() { top.make_folders(name) }
@@ -57,6 +59,11 @@ pub fn create(path: Path) {
 
 pub fn Desk.open(path: Path) -> Desk {
   claim if succeeds { has_saved_rejections(result.rejected) }
+
+  // No folder is read until this run alone has locked the desk, and has synced that folder.
+  claim before io.Folder.list_names(_, folder) {
+    io.Folder.lock(shared: false) returned _ and io.Folder.sync(_, folder) returned _
+  }
 
   top = io.Folder.open_to_edit(path) catch io.Error { reason: :missing, .. } {
     fail NotADesk { path: "{path}" }
@@ -158,7 +165,16 @@ pub fn Desk.file(edit self, new: Details) {
 }
 
 // Swaps a new file in under the same name. A rejection's link keeps the details that were rejected.
-pub fn Desk.amend(self, new: Details) { @top.save(@find(new.id).path(), new.encode()) }
+pub fn Desk.amend(self, new: Details) {
+  claim never uses files except [io.Folder.save]
+  claim before io.Folder.save(_, path, _, _, is_durable) {
+    is_durable
+      and not @held.has(new.id)
+      and any link in @links { link.id == new.id and path == link.path() }
+  }
+
+  @top.save(@find(new.id).path(), new.encode())
+}
 
 // The pairing of these two cases as they are now, read from their files in `stage`.
 pub fn Desk.pairing(self, pair: Pair, stage: Stage) -> Pairing {
@@ -241,6 +257,7 @@ pub fn Desk.advance(edit self, cases: Cases, move: Move) {
 // The new name is on the disk when this returns, so a power cut can't keep a later unlink without
 // it.
 fn Desk.link(self, from: Str, folder: Str, to: Str) {
+  claim never uses files except [file_details.make_hard_link_in, io.Folder.sync]
   claim after file_details.make_hard_link_in(_, _, _) returned _ { io.Folder.sync called }
   claim if succeeds { file_details.make_hard_link_in(_, from, to) returned _ }
   claim if succeeds {
@@ -260,6 +277,22 @@ fn Desk.perform(self, cases: Cases, pattern: Pattern, step: Step) -> Pattern {
       and (step is :link(_, _, :waiting) or pattern.is_returning()) {
     @has_rejection(pair)
   }
+
+  // The disk gets this step and no other.
+  claim never uses files except [Desk.link, io.Folder.remove]
+  claim before io.Folder.remove(_, path, is_durable) {
+    is_durable and step is :unlink(side, stage) and path == cases.link(side, stage).path()
+  }
+
+  claim before Desk.link(_, old_path, folder, new_path) {
+    step is :link(side, from, to)
+      and old_path == cases.link(side, from).path()
+      and new_path == cases.link(side, to).path()
+      and folder == cases.link(side, to).folder.name
+  }
+
+  claim if succeeds { Desk.link returned _ or io.Folder.remove returned _ }
+  claim if succeeds { result == pattern.after(step) }
 
   match step {
     :link(side, from, to) => {

@@ -22,6 +22,8 @@ claim never uses files except [
   Desk.stray,
 ]
 
+claim never uses Desk.link except [Desk.perform, Desk.reject]
+
 // Before the first of a cancelled pair is linked back to waiting, the two are rejected with the
 // details that they have then. `perform` requires a rejection for each later step too.
 claim before Desk.perform(_, cases, pattern, step) inside Desk.advance, Desk.repair {

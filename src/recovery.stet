@@ -66,6 +66,8 @@ const id_separators = ascii_set_where(c => not (c.is_letter() or c.is_digit()))
 
 fn Desk.stray(edit self, folder: Str, name: Str) {
   claim before io.Folder.remove(_, _, _) { file_trees.is_unfinished(name) }
+  claim before io.Folder.remove(_, removed, _) { removed == "{folder}/{name}" }
+  claim never uses files except [files.read, io.Folder.remove]
 
   path = "{folder}/{name}"
 
