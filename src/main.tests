@@ -155,6 +155,19 @@ test "recovery finishes or undoes what the links show" with scenarios {
   })
 }
 
+test "one recovery mends every group that was interrupted" with scenarios {
+  with_desk(() => {
+    plant("{Leftover.both_linked.paths} found/B2 claimed/C2 matched/B2+C2")
+    expect bags("recover") == """
+      finished the match of B1 and C1
+      undid the match of B2 and C2
+      4 cases in order, 0 problems
+
+      """
+    expect names() == matched
+  })
+}
+
 test "any other command recovers first, and says so" with scenarios {
   with_desk(() => {
     plant(Leftover.both_linked.paths)
@@ -357,6 +370,53 @@ test "a folder or a symbolic link with a case's name is held, and the desk carri
       4 cases in order, 2 problems
 
       """
+  })
+}
+
+test "a lost bag is listed once, however many rejections name it" with scenarios {
+  with_desk(() => {
+    plant("claimed/C1 claimed/C2 {rejection} {rejection.replace("C1", "C2")}")
+    expect run_command("recover").stdout == """
+      for a supervisor: B1: the case is in no folder, but a rejection names it
+      3 cases in order, 1 problem
+
+      """
+  })
+}
+
+test "a case that this clerk may not read is held" with scenarios {
+  with_desk(() => {
+    plant("")
+    main_host().edit_disk(disk => { disk.denied = ["desk/found/B1"] })
+    result = run_command("recover")
+    expect result.stdout.starts_with("for a supervisor: B1: can't read found/B1: ")
+    expect result.exit_code == 4
+  })
+}
+
+test "nothing runs while any folder is missing, until init makes it again" with scenarios {
+  folder = each(Folder.all.map(folder => copy folder.name) + ["rejected"])
+  with_desk(() => {
+    main_host().run_function(() => io.remove("desk/{folder}"))
+    expect run_command("found pram") == CommandResult {
+      exit_code: 2,
+      stderr: "bags: desk/{folder} is missing. `bags init` makes a desk\n",
+    }
+
+    _ = bags("init")
+    expect bags("found pram") == "B1\n"
+  })
+}
+
+// A refusal says that nothing changed, and a damaged file sends for a supervisor.
+test "a failing disk isn't reported as a refusal or as a damaged file" with scenarios {
+  set_time_limit(300s)
+  with_desk(() => {
+    plant("")
+    main_host().edit_disk(disk => { disk.failing_calls = [each(0..300)] })
+    result = run_command("match B1 C1")
+    main_host().edit_disk(disk => { disk.failing_calls = [] })
+    if result.exit_code == 0 { expect names() == matched } else { expect result.exit_code == 3 }
   })
 }
 

@@ -25,3 +25,9 @@ inodes=$(stat -c %i desk/found/B1 desk/claimed/C1)
 for command in match dispatch handover; do bags $command B1 C1 > /dev/null; done
 same "$(stat -c %i desk/delivered/B1+C1 desk/delivered/C1+B1)" "$inodes"
 same "$(bags recover)" "3 cases in order, 0 problems"
+
+# A named pipe in a case's place is listed, and isn't waited on.
+mkfifo desk/found/B2
+code=0
+timeout 60 "$PROGRAM" recover > report || code=$?
+same "$code $(tail -n 1 report)" "4 3 cases in order, 1 problem"
