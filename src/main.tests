@@ -54,6 +54,10 @@ test "a chosen id files one case, and never replaces another" with scenarios {
     expect bags("found pram --id B9") == "B9\n"
     expect bags("found pram --id B9") == "B9\n"
     expect run_command("found skis --id B9") == refused("B9 is another case's id")
+    for other in ["--tag 456", "--route OSL", "--note shelf"] {
+      expect run_command("found pram --id B9 {other}") == refused("B9 is another case's id")
+    }
+
     expect run_command("found skis --id C9") == refused("C9 isn't a bag's id")
     expect bags("list") == "B9  found      pram\n"
 
@@ -599,6 +603,27 @@ test "a rejected pairing comes back only while its details differ" with scenario
     expect bags("show {id}").ends_with("description  red pram\nnote         shelf 9\n")
     expect run_command("amend {id}").exit_code == 2
     expect names() == cancelled
+  })
+}
+
+test "a new note leaves the other details, and so the rejection, as they were" with scenarios {
+  with_desk(() => {
+    for command in ["found stroller", "claim pushchair"] {
+      _ = bags("{command} --tag 456 --route OSL")
+    }
+
+    expect bags("suggest").ends_with("C1   B1      65   15     20     30  stroller\n")
+    _ = bags("reject B1 C1")
+    _ = bags("amend {each("B1", "C1")} --note 'shelf 9'")
+    expect suggested("") == ""
+  })
+}
+
+test "three partners are shown, and a tie goes to the lower number" with scenarios {
+  with_desk(() => {
+    for id in ["B100", "B9", "B10", "B20"] { _ = bags("found pram --id {id}") }
+    _ = bags("claim pram")
+    expect suggested("") == "C1 B9, C1 B10, C1 B20"
   })
 }
 
