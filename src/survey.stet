@@ -89,9 +89,7 @@ fn Group.pattern(self) -> Pattern {
   claim describes(result, @links)
 
   var pattern = Pattern {}
-  for at, link in @links {
-    invariant describes(pattern, @links[..at])
-
+  for link in @links {
     match link.id.side {
       :bag => pattern.bag = pattern.bag.plus(link.folder.stage)
       :claim => pattern.claim = pattern.claim.plus(link.folder.stage)
