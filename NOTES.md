@@ -7,7 +7,8 @@
   claim's best suggestion again.
 - **Which details have to change to bring a rejected pairing back?** The tag, the route or the words
   of the description, on either side. A note, capitals, spacing and punctuation don't count. Details
-  that are changed back are rejected again.
+  that are changed back are rejected again. Joining or splitting a word does count, as from
+  `hard-shell` to `hardshell`.
 - **May a clerk match a rejected pair by hand?** Yes, with `--anyway`, since a rejection can be a
   mistake and the spec only rules out suggesting it.
 - **"Exactly one stage after recovery" can't hold for an impossible pattern without a guess.** Those
@@ -22,8 +23,9 @@
 6. Links that no interrupted step could have left are shown to a supervisor, and never guessed at.
 
 ## Other rules
-- A new case takes the number after the highest that any name on the desk mentions. Filing twice
-  makes two cases, unless `--id` is given. Every other command is safe to repeat.
+- A new case takes the number after the highest that any name in the desk's folders mentions, even a
+  stray one such as `B7.bak`. Filing twice makes two cases, unless `--id` is given. Every other
+  command is safe to repeat.
 - An id has one spelling: a capital B or C, and a number with no leading zero.
 - A case needs a description. Its tag, route and note are optional, and it can be amended in any stage.
 - A bag and a claim can be named in either order. `reject` is for two that are waiting, and `cancel`
@@ -37,5 +39,8 @@
   score nothing. `KL123456` agrees with `0074123456` by its last six digits.
 - Descriptions are compared by their words, with a few English synonyms and plurals.
 - `list` and `suggest` leave out held cases, and warn on standard error that there are problems.
-- A damaged file is noticed when a command reads it. `recover` reads them all.
+- A damaged file is noticed when a command reads it. `recover` reads them all. Its case isn't moved,
+  amended or rejected.
+- A cancelled pair that's part way back to waiting is held if no rejection names the two.
+- The draft that a killed save leaves is removed without a word. A folder with such a name is listed.
 - If one of the desk's folders is missing, nothing runs until `init` makes it again.

@@ -64,25 +64,46 @@ Every command locks the desk and recovers first. Any other pattern is impossible
 in place of links. `bags recover` lists those, along with damaged and stray files. Their cases are
 held while the rest of the desk carries on. A supervisor takes the lock with `flock desk sh`, uses
 `mv` and `rm` to leave each case one name, exits that shell and runs `bags recover` again.
+A cancelled pair that's put back to wait by hand also needs `bags reject`.
 
 ## What's proved
 
-These are about patterns of links, in memory. That the disk follows them is only tested.
+The proofs are about patterns of links in memory, and about which file calls a run makes, in what
+order. None of them models a kill, a power cut or a second clerk.
 
-- No step of a move or a recovery removes a case's last link.
-- A match, handover or cancellation is undone after its first link, and finished after its second.
-- Recovery takes any pattern that it doesn't call impossible to one where each case is in exactly
-  one stage, and a pair is in the same one.
-- No pair moves while a link pairs its bag or its claim with another case, so its new links never
-  give a bag two claims, or a claim two bags. Recovery only links cases back to waiting.
-- A ranking leaves out every pairing that's among the rejections it was given. Saving and finding
-  the rejections, and telling whether details have changed, are only tested.
+| Proved | Where the proof stops, and only tests go on |
+|-|-|
+| No step of a move or a recovery removes the last link in a case's pattern. A step links or unlinks only the name that it planned to, and syncs it | That the pattern is what's on the disk, and how names are spelled |
+| A match, handover or cancellation is undone after its first link, and finished after its second | That a command makes those two links |
+| Recovery takes any pattern that it doesn't call impossible to one where each case is in exactly one stage, and a pair is in the same one. A group's pattern is exactly its links, and a group that's at rest has them all in one stage | Listing the links, sorting them into groups and repairing each group. Which patterns are impossible |
+| No command moves a pair while a link pairs its bag or its claim with another case, so its new links never give a bag two claims, or a claim two bags. Recovery only links cases back to waiting | That the desk's list of links is complete |
+| Before the first of a cancelled pair is linked back to waiting, their rejection is linked and synced, unless the desk already has it. It's for the details just read from their files. The later steps are taken only if the desk has some rejection of the two | That a rejection which the desk has in memory is on the disk |
+| Every rejection in the folder when the desk is opened reaches the ranking, which leaves those pairings out, from either side. A note isn't part of a pairing | That a rejection's name reads back, which edits change a digest, and printing the ranking |
+| Recovery changes a group only after every two names of each case have been found to be one file | The comparison of two files |
+| No move or recovery begins until each case's file has been read, and holds that case. No command moves or amends a held case | Which cases are held |
+| A new case never takes an id that a listed link or rejection mentions, even as a lost partner | Which number it takes, and the ids in stray names |
+| Opening a desk lists no folder until it has locked the desk and synced that folder | That the lock is kept until the command ends |
+
+Those mostly say what never happens. That a fair command is accepted is only tested.
+
+The compiler also checks that the only writes are making the folders, filing, amending, a step, a
+rejection's link, and removing a name that looks like a killed save's draft.
+
+## What's checked at run time
+
+- A case's details are checked whenever they're typed or read.
+- A run panics if its own code asks to withdraw a pair, to pair a case with nothing or with its own
+  side, or to carry on from an impossible pattern. That it never does isn't proved.
 
 ## What's only tested
 
 - Each command that changes a case, under a kill, a power cut and a failing disk at each file
-  operation on a simulated machine, and under a real SIGKILL at each link, unlink, rename and sync.
+  operation on a simulated machine.
+- Each kind of move, under a real SIGKILL at each link, unlink, rename and sync, and then the same
+  for the recovery of each pattern that's left. test/kill.sh skips itself if strace is missing.
 - Clerks who work at the same time, and random days at the desk against a model.
-- Which patterns are impossible (all 4,096 are tried), grouping links into pairs, and the scores.
+- All 4,096 patterns in memory. On the simulated disk, each pattern that a kill can leave is tried
+  with a copy in place of a link and with a damaged file, and a pair's with one link more or less.
+- The scores, and the order of suggestions.
 - Size. With 15,000 bags and 15,000 claims waiting and 200,000 pairs delivered, a move took 0.4 s.
   Ranking every claim took 29 s, most of it with the desk unlocked. test/size.py runs a smaller desk.
