@@ -478,6 +478,19 @@ test "a pair that's part way back to waiting needs a supervisor if its rejection
   })
 }
 
+test "a rejection of older details doesn't stand in for a cancellation's own" with scenarios {
+  leftover = each(every_leftover().filter(paths => paths.contains(rejection)))
+  older = each("0000000000000000.66603460c0773361", "66603460c0773361.0000000000000000")
+  with_desk(() => {
+    plant(leftover.replace(rejection, "rejected/B1+C1.{older}"))
+    before = names()
+    expect not run_command("suggest").stdout.contains("B1")
+    expect run_command("recover").stdout
+      .starts_with("for a supervisor: B1, C1: the cancellation's rejection is missing\n")
+    expect names() == before
+  })
+}
+
 test "a pair moves toward delivery, and each command can be repeated" with scenarios {
   with_desk(() => {
     plant("")
