@@ -101,6 +101,11 @@ fn Desk.hold_lost_cases(edit self) {
 fn Desk.repair(edit self, group: Group, cases: Cases, pattern: Pattern) {
   claim before Desk.settle(_, _, _) { are_links_not_copies(group) and are_all_read(group) }
 
+  // A cancelled pair only goes on back to waiting if it won't be suggested there.
+  claim before Desk.settle(_, settled, start) {
+    if start.is_returning() and settled is :pair(pair) { is_rejected_as_read(old @rejected, pair) }
+  }
+
   if @doubt(group) is some(reason) { return @keep_for_supervisor(group, reason) }
 
   // A cancellation links its rejection before either case, so no kill leaves these links. To finish
@@ -117,6 +122,17 @@ fn Desk.repair(edit self, group: Group, cases: Cases, pattern: Pattern) {
 
   @settle(cases, pattern) catch Unreadable(file) { fail @top.error(file.link.path(), :changed) }
   @repairs.push(summary)
+}
+
+// These two are rejected with the details that were read from their files.
+spec fn is_rejected_as_read(rejected: Set<Pairing>, pair: Pair) -> Bool {
+  any Desk.read(_, _) returned bag {
+    any Desk.read(_, _) returned claimed {
+      bag.id == pair.id(:bag)
+        and claimed.id == pair.id(:claim)
+        and rejected.has(Pairing.of(Version.of(bag), Version.of(claimed)))
+    }
+  }
 }
 
 // The disk has said that any two names of one case are the same file.
