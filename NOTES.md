@@ -41,6 +41,7 @@
 - `list` and `suggest` leave out held cases, and warn on standard error that there are problems.
 - A damaged file is noticed when a command reads it. `recover` reads them all. Its case isn't moved,
   amended or rejected.
-- A cancelled pair that's part way back to waiting is held if no rejection names the two.
+- A cancelled pair that's part way back to waiting is held unless it's rejected with the details that
+  it has now.
 - The draft that a killed save leaves is removed without a word. A folder with such a name is listed.
 - If one of the desk's folders is missing, nothing runs until `init` makes it again.

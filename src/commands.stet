@@ -156,7 +156,7 @@ pub fn confirm(edit desk: Desk, one: Id, other: Id, is_rejection_ignored: Bool) 
 }
 
 fn is_rejected(desk: Desk, pair: Pair) -> Bool {
-  is_in(desk, :pair(pair), :waiting) and desk.rejected.has(desk.pairing(pair, :waiting))
+  is_in(desk, :pair(pair), :waiting) and desk.rejected.has(desk.pairing(pair, :waiting, :waiting))
 }
 
 pub fn hand_over(edit desk: Desk, one: Id, other: Id, stage: Stage) -> Text {

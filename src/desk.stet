@@ -176,8 +176,8 @@ pub fn Desk.amend(self, new: Details) {
   @top.save(@find(new.id).path(), new.encode())
 }
 
-// The pairing of these two cases as they are now, read from their files in `stage`.
-pub fn Desk.pairing(self, pair: Pair, stage: Stage) -> Pairing {
+// The pairing of these two cases as they are now, read from their files in these stages.
+pub fn Desk.pairing(self, pair: Pair, bag_stage: Stage, claim_stage: Stage) -> Pairing {
   claim if succeeds { result.pair == pair }
   claim if succeeds {
     any Desk.read(_, _) returned bag {
@@ -190,24 +190,26 @@ pub fn Desk.pairing(self, pair: Pair, stage: Stage) -> Pairing {
     }
   }
 
-  bag = @read(Cases.pair(pair).link(:bag, stage))
-  claimed = @read(Cases.pair(pair).link(:claim, stage))
+  bag = @read(Cases.pair(pair).link(:bag, bag_stage))
+  claimed = @read(Cases.pair(pair).link(:claim, claim_stage))
   Pairing.of(Version.of(bag), Version.of(claimed))
 }
 
 // Whether these two have been rejected, with any details.
-fn Desk.has_rejection(self, pair: Pair) -> Bool { @rejected.any(pairing => pairing.pair == pair) }
+spec fn Desk.has_rejection(self, pair: Pair) -> Bool {
+  @rejected.any(pairing => pairing.pair == pair)
+}
 
 pub fn Desk.reject(edit self, pair: Pair, stage: Stage) {
   claim if succeeds { @has_rejection(pair) }
   claim if succeeds {
-    last Desk.pairing(_, pair, stage) returned current
+    last Desk.pairing(_, pair, stage, stage) returned current
       and @rejected.has(current)
       and ((old @rejected).has(current)
         or Desk.link(_, _, rejected_folder, current.path()) returned _)
   }
 
-  pairing = @pairing(pair, stage)
+  pairing = @pairing(pair, stage, stage)
   if @rejected.has(pairing) { return }
   @link(Cases.pair(pair).link(:bag, stage).path(), rejected_folder, pairing.path())
   @rejected.add(pairing)

@@ -110,8 +110,14 @@ fn Desk.repair(edit self, group: Group, cases: Cases, pattern: Pattern) {
 
   // A cancellation links its rejection before either case, so no kill leaves these links. To finish
   // it would have the two suggested again.
-  if pattern.is_returning() and cases is :pair(pair) and not @has_rejection(pair) {
-    return @keep_for_supervisor(group, "the cancellation's rejection is missing")
+  if pattern.is_returning() and cases is :pair(pair) {
+    pairing = @pairing(pair, :waiting, :cancelling) catch Unreadable(file) {
+      return @keep_for_supervisor(group, "{file}")
+    }
+
+    if not @rejected.has(pairing) {
+      return @keep_for_supervisor(group, "the cancellation's rejection is missing")
+    }
   }
 
   summary = match read_pattern(pattern) {
@@ -128,9 +134,11 @@ fn Desk.repair(edit self, group: Group, cases: Cases, pattern: Pattern) {
 spec fn is_rejected_as_read(rejected: Set<Pairing>, pair: Pair) -> Bool {
   any Desk.read(_, _) returned bag {
     any Desk.read(_, _) returned claimed {
-      bag.id == pair.id(:bag)
-        and claimed.id == pair.id(:claim)
-        and rejected.has(Pairing.of(Version.of(bag), Version.of(claimed)))
+      bag.id == pair.id(:bag) and claimed.id == pair.id(:claim) and rejected.has(Pairing {
+        pair,
+        bag_digest: Version.of(bag).digest,
+        claim_digest: Version.of(claimed).digest,
+      })
     }
   }
 }
