@@ -730,6 +730,16 @@ test "whatever fails, every case has a link, even before recovery" with scenario
   })
 }
 
+test "what's done after an init that was cut short survives a power cut" with scenarios {
+  scenarios.run(main, autostart: false, () => {
+    simulate(only: [:crash, :error], () => { _ = run_command("init") })
+    if run_command("list").exit_code == 2 { _ = bags("init") }
+    for command in ["found pram", "claim pram", "reject B1 C1"] { _ = bags(command) }
+    scenarios.power_loss()
+    expect names() == "claimed/C1 found/B1 rejected/B1+C1"
+  })
+}
+
 table Race        | first: Str     | second: Str          | start: Str {
   for_one_bag     | "match B1 C1"  | "match B1 C2"        | ""
   for_one_claim   | "match B1 C1"  | "match B2 C1"        | ""
