@@ -60,9 +60,12 @@ pub fn create(path: Path) {
 pub fn Desk.open(path: Path) -> Desk {
   claim if succeeds { has_saved_rejections(result.rejected) }
 
-  // No folder is read until this run alone has locked the desk, and has synced that folder.
+  // No folder is read until this run alone has locked the desk, and has synced both that folder
+  // and the desk's own, which holds its name.
   claim before io.Folder.list_names(_, folder) {
-    io.Folder.lock(shared: false) returned _ and io.Folder.sync(_, folder) returned _
+    io.Folder.lock(shared: false) returned _
+      and io.Folder.sync(_, folder) returned _
+      and io.Folder.sync(_, "") returned _
   }
 
   top = io.Folder.open_to_edit(path) catch io.Error { reason: :missing, .. } {
