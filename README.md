@@ -82,7 +82,7 @@ order. None of them models a kill, a power cut or a second clerk.
 | Recovery changes a group only after every two names of each case have been found to be one file | The comparison of two files |
 | No move or recovery begins until each case's file has been read, and holds that case. No command moves or amends a held case | Which cases are held |
 | A new case never takes an id that a listed link or rejection mentions, even as a lost partner | Which number it takes, and the ids in stray names |
-| Opening a desk lists no folder until it has locked the desk and synced that folder | That the lock is kept until the command ends |
+| Opening a desk lists no folder until it has locked the desk, and synced both that folder and the desk's own | That the lock is kept until the command ends |
 
 Those mostly say what never happens. That a fair command is accepted is only tested.
 

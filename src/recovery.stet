@@ -4,8 +4,9 @@ part of desk
 fn Desk.recover(edit self) {
   claim if succeeds { has_saved_rejections(@rejected) }
 
-  // A run that was killed may have left a link that's only in memory. It has to reach the disk
-  // before we remove another name on the strength of it.
+  // A run that was killed may have left a folder or a link that's only in memory. It has to reach
+  // the disk before we save into it, or remove another name on the strength of it.
+  @top.sync()
   for name in folder_names() { @top.sync(name) }
 
   found = @scan_stages()
