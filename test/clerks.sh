@@ -20,3 +20,10 @@ wait
 code=0
 flock desk timeout 1 "$PROGRAM" list > /dev/null || code=$?
 [ $code = 124 ]
+
+# A clerk who waits while the supervisor swaps in a restored desk files the bag on that one.
+flock desk sh -c 'touch locked && sleep 2 && mv desk aside && cp -a aside desk' &
+until [ -e locked ]; do sleep 0.1; done
+[ "$(bags found skis)" = B2 ]
+wait $!
+bags show B2 > /dev/null
