@@ -1,5 +1,6 @@
 // These tests run the real main on a simulated machine.
 import file_details
+import sim
 import server/scenarios {
   CommandResult, check_all_or_nothing, check_concurrent, main_host, run_command, write_file,
 }
@@ -759,6 +760,39 @@ test "two clerks at once act as if one went after the other" with scenarios {
   with_desk(() => {
     plant(race.start)
     check_concurrent(race.first, race.second, reads: ["list", "suggest", "recover"])
+  })
+}
+
+// Once the lock is free, moves the desk aside and puts a copy in its place.
+fn swap_desk() {
+  _lock = io.lock("desk/")
+  io.rename("desk", "aside")
+  (aside, top) = (io.Folder.open_to_read("aside"), io.Folder.open_or_create("desk"))
+  for entry in aside.walk(enter: _ => true) {
+    if entry.stat.kind is :folder {
+      top.make_folders(entry.name)
+    } else {
+      top.save(entry.name, aside.read(entry.name))
+    }
+  }
+}
+
+test "whenever a supervisor swaps the desk, a command's change is on the new one" with scenarios {
+  set_time_limit(300s)
+  last_operation = 150
+  operation = each(1..=last_operation)
+  (command, after) = each(("found cot", "{waiting} found/B3"), ("match B1 C1", matched))
+  with_desk(() => {
+    plant("")
+    (result, swap) = sim.pause_at_file_operation(
+      operation,
+      1m,
+      () => run_command(command),
+      _ => main_host().run_function(() => swap_desk()),
+    )
+
+    if operation == last_operation { expect swap is none }  // So no operation was left out.
+    expect result.exit_code == 0 and names() == after
   })
 }
 
