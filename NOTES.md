@@ -44,4 +44,6 @@
 - A cancelled pair that's part way back to waiting is held unless it's rejected with the details that
   it has now.
 - The draft that a killed save leaves is removed without a word. A folder with such a name is listed.
+- A supervisor who has the lock may move the desk aside and put another in its place. Commands that
+  were waiting use the new one.
 - If one of the desk's folders is missing, nothing runs until `init` makes it again.

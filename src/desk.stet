@@ -57,6 +57,19 @@ pub fn create(path: Path) {
   for name in folder_names() { top.make_folders(name) }
 }
 
+// Whoever had the lock may have put another folder in the desk's place, as from a backup.
+fn open_locked(path: Path) -> (io.Folder, io.Lock) {
+  loop {
+    top = io.Folder.open_to_edit(path) catch io.Error { reason: :missing, .. } {
+      fail NotADesk { path: "{path}" }
+    }
+
+    lock = top.lock()
+    current = file_details.metadata(path, follow: true) else continue
+    if current.is_same_file(file_details.metadata_of(top)) { return (top, lock) }
+  }
+}
+
 pub fn Desk.open(path: Path) -> Desk {
   claim if succeeds { has_saved_rejections(result.rejected) }
 
@@ -68,11 +81,7 @@ pub fn Desk.open(path: Path) -> Desk {
       and io.Folder.sync(_, "") returned _
   }
 
-  top = io.Folder.open_to_edit(path) catch io.Error { reason: :missing, .. } {
-    fail NotADesk { path: "{path}" }
-  }
-
-  lock = top.lock()
+  (top, lock) = open_locked(path)
   for name in folder_names() {
     if not top.exists(name) { fail NotADesk { path: top.name_of(name) } }
   }

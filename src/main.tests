@@ -786,7 +786,7 @@ test "whenever a supervisor swaps the desk, a command's change is on the new one
     plant("")
     (result, swap) = sim.pause_at_file_operation(
       operation,
-      1m,
+      5s,
       () => run_command(command),
       _ => main_host().run_function(() => swap_desk()),
     )
