@@ -449,6 +449,29 @@ test "a new case is numbered after one that was renamed by hand" with scenarios 
   })
 }
 
+test "a case that was renamed by hand keeps its id from --id too" with scenarios {
+  (command, home) = each(("found", "found/B2"), ("claim", "claimed/C2"))
+  id = home.last_bytes(2)
+  with_desk(() => {
+    plant("")
+    main_host().run_function(() => io.Folder.open_to_edit("desk").rename(home, "{home}.bak"))
+    before = names()
+    expect run_command("{command} cot --id {id}")
+      == refused("{id} is held for a supervisor\nbags: {one_problem}")
+    expect names() == before
+  })
+}
+
+test "a stray name beside a case doesn't hold that case" with scenarios {
+  with_desk(() => {
+    plant("")
+    write_file("desk/found/B1~", "")
+    for command in ["found pram --id B1", "match B1 C1"] {
+      expect run_command(command).exit_code == 0
+    }
+  })
+}
+
 test "a cancellation isn't finished without its rejection" with scenarios {
   with_desk(() => {
     plant(Leftover.cancel_halfway.paths)
