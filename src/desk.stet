@@ -134,11 +134,13 @@ fn Desk.rejected_ids(self) -> List<Id> {
   @rejected.keys().flat_map(pairing => Cases.pair(pairing.pair).ids())
 }
 
-// Some link has this id as its own or its partner's, or some rejection has it.
+// Some link has this id as its own or its partner's, or some rejection or stray name has it.
 spec fn Desk.mentions(self, id: Id) -> Bool {
   (any link in @links {
     link.id == id or (link.id.side != id.side and link.partner == id.number)
-  }) or any pairing in @rejected { pairing.pair.id(id.side) == id }
+  })
+    or any pairing in @rejected { pairing.pair.id(id.side) == id }
+    or @stray_ids.has(id)
 }
 
 // Every id that a name on the desk mentions.
