@@ -24,8 +24,8 @@
 
 ## Other rules
 - A new case takes the number after the highest that any name in the desk's folders mentions, even a
-  stray one such as `B7.bak`. Filing twice makes two cases, unless `--id` is given. Every other
-  command is safe to repeat.
+  stray one such as `B7.bak`, and `--id` can't take such an id either. Filing twice makes two cases,
+  unless `--id` is given. Every other command is safe to repeat.
 - An id has one spelling: a capital B or C, and a number with no leading zero.
 - A case needs a description. Its tag, route and note are optional, and it can be amended in any stage.
 - A bag and a claim can be named in either order. `reject` is for two that are waiting, and `cancel`

@@ -81,7 +81,7 @@ order. None of them models a kill, a power cut or a second clerk.
 | Every rejection in the folder when the desk is opened reaches the ranking, which leaves those pairings out, from either side. A note isn't part of a pairing | That a rejection's name reads back, which edits change a digest, and printing the ranking |
 | Recovery changes a group only after every two names of each case have been found to be one file | The comparison of two files |
 | No move or recovery begins until each case's file has been read, and holds that case. No command moves or amends a held case | Which cases are held |
-| A new case never takes an id that a listed link or rejection mentions, even as a lost partner | Which number it takes, and the ids in stray names |
+| A new case never takes an id that a listed link, rejection or stray name mentions, even as a lost partner | Which number it takes, and finding the ids in a stray name |
 | Opening a desk lists no folder until it has locked the desk, and synced both that folder and the desk's own | That the lock is kept until the command ends |
 
 Those mostly say what never happens. That a fair command is accepted is only tested.

@@ -149,7 +149,10 @@ fn Desk.ids_in_use(self) -> List<Id> {
     if @mentions(id) { result.has(id) }
   }
 
-  @links.map(link => link.id) + @links.filter_map(link => link.partner_id()) + @rejected_ids()
+  @links.map(link => link.id)
+    + @links.filter_map(link => link.partner_id())
+    + @rejected_ids()
+    + @stray_ids
 }
 
 pub fn Desk.is_in_use(self, id: Id) -> Bool { @ids_in_use().has(id) }
@@ -157,8 +160,7 @@ pub fn Desk.is_in_use(self, id: Id) -> Bool { @ids_in_use().has(id) }
 pub fn Desk.next_id(self, side: Side) -> Id {
   claim if succeeds { result.side == side and not @mentions(result) }
 
-  ids = @ids_in_use() + @stray_ids
-  highest = ids.filter(id => id.side == side).map(id => Int(id.number)).max() else 0
+  highest = @ids_in_use().filter(id => id.side == side).map(id => Int(id.number)).max() else 0
   number = highest.checked_add(1) else fail Refusal { reason: "choose an id with --id" }
   Id { side, number }
 }

@@ -97,6 +97,9 @@ fn Desk.hold_lost_cases(edit self) {
     if present.has(id) or @held.has(id) { continue }
     @hold(Group { ids: [id], links: [] }, "the case is in no folder, but a rejection names it")
   }
+
+  // The stray name is listed already.
+  @held.extend(@stray_ids.filter(id => not present.has(id)))
 }
 
 fn Desk.repair(edit self, group: Group, cases: Cases, pattern: Pattern) {
