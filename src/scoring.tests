@@ -23,6 +23,22 @@ test "two scraps may overlap, and never conflict" {
   expect tag_points("1234", "9999") == 0
 }
 
+test "a scrap of a tag's ten digits fits its short form, and other scraps" {
+  expect tag_points("00741234", "KL123456") == 25
+  expect tag_points("00741", "KL123456") == 0
+  expect tag_points("00741234", "74123456") == 45
+  expect tag_points("3456", "00741234") == 0
+}
+
+test "a digit in an airline's code isn't a misread digit of its number" {
+  expect tag_points("B6123456", "0279123456") == 45
+  expect tag_points("B61234", "0279123456") == 25
+}
+
+test "a short tag's six digits have to be the last six" {
+  expect tag_points("KL741234", "0074123456") == -25
+}
+
 test "a route scores by its airports and legs" {
   points = ["LIS-AMS-OSL", "AMS-OSL", "OSL-AMS-LIS", "osl", "JFK", ""].map(route => {
     score(clues("x", route), clues("x", "LIS-AMS-OSL")).route
