@@ -68,3 +68,43 @@ test "a scrap of a tag never counts against it" (serial: u32, from: u8, to: u8, 
   (start, end) = (Int(min(from % 11, to % 11)), Int(max(from % 11, to % 11)))
   expect tag_points(scrap[start..end], tag) >= if end - start >= 4 { 15 } else { 0 }
 }
+
+type Digit = Int where 0 <= it <= 9
+type Place = Int where 0 <= it <= 10
+
+// A tag's ten digits, or its airline's code and the last six. A letter alone is still part of a
+// code, but a digit alone can't be told from the tag's other digits, so such a code isn't torn.
+fn scrap(digits: [Digit; 10], code: Str?, from: Place, to: Place) -> Text {
+  number = digits.map(digit => "{digit}").join("")
+  airline = code else return number[from..to]
+  is_torn = from == 3 or to == 3
+  shown = if is_torn and airline.bytes.any(byte => byte.is_digit()) { "??" } else { airline }
+  "  {shown}{number[4..]}"[from..to].trim()
+}
+
+test "any two scraps of one tag, in either form, earn the digits that they share" (
+  digits: [Digit; 10],
+  cuts: [Place; 4],
+) {
+  code = each("KL", "B6", "4U")
+  (from, to) = (min(cuts[0], cuts[1]), max(cuts[0], cuts[1]))
+  (other_from, other_to) = (min(cuts[2], cuts[3]), max(cuts[2], cuts[3]))
+  one = scrap(digits, each(none, code), from, to)
+  other = scrap(digits, each(none, code), other_from, other_to)
+
+  // The last six places are the same in both forms.
+  shared = max(min(to, other_to) - max(max(from, other_from), 4), 0)
+  expect tag_points(one, other) >= [0, 0, 0, 15, 25, 35, 45][shared]
+}
+
+test "whole tags in different forms are scored by their last six digits" (digits: [Digit; 10]) {
+  number = scrap(digits, none, 0, 10)
+  serial = number[each(0..=4)..][..6]
+  expected = match [0, 1, 2, 3, 4, 5].count(at => serial[at] != number[4 + at]) {
+    0 => 45
+    1 => 22
+    else => -25
+  }
+
+  expect tag_points("{each("KL", "B6", "4U")}{serial}", number) == expected
+}
