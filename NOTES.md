@@ -13,6 +13,9 @@
   mistake and the spec only rules out suggesting it.
 - **"Exactly one stage after recovery" can't hold for an impossible pattern without a guess.** Those
   cases are listed and left as they are, and no command changes them until a supervisor has.
+- **Should the desk know airlines' numbers?** It doesn't know that KL is 074, so a scrap of up to
+  four digits never conflicts with `KL123456`: it could be the part that this form leaves out. A
+  table of airlines would rank such wrong bags lower, but somebody would have to keep it up.
 
 ## Rules that must always hold
 1. No case ever vanishes. It's in at least one folder at every moment, even if the power fails.
@@ -35,8 +38,9 @@
   withdrawn.
 - `suggest` shows up to three partners for each case (`--top`), if they score above 0. A tie goes to
   the lower number.
-- One misread character halves a tag's points, if five others agree. Fewer than three characters
-  score nothing. `KL123456` agrees with `0074123456` by its last six digits.
+- One misread character halves a tag's points, if five others agree. Fewer than three that agree
+  earn nothing. A scrap conflicts with a whole tag if it fits nowhere in it, and never with another
+  scrap. `KL123456` and `B6123456` agree with `0074123456` by its last six digits.
 - Descriptions are compared by their words, with a few English synonyms and plurals.
 - `list` and `suggest` leave out held cases, and warn on standard error that there are problems.
 - A damaged file is noticed when a command reads it. `recover` reads them all. Its case isn't moved,

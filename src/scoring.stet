@@ -5,8 +5,11 @@ const route_points = 20
 const description_points = 30
 const tag_conflict_points = -25  // This doesn't rule a bag out, since bags do get new tags.
 
-// The shortest whole tag is an airline's two letters and six digits.
-const whole_tag_size = 8
+// A whole tag is ten digits, as in 0074123456, or its airline's code and the last six of them, as
+// in KL123456.
+const number_size = 10
+const code_size = 2
+const serial_size = 6
 
 // One character may have been misread if this many others agree.
 const enough_to_forgive = 5
@@ -69,12 +72,31 @@ fn overlap(one: Set<Text>, other: Set<Text>, points: Int) -> Int {
   if shared == 0 { 0 } else { points * 2 * shared / (one.size + other.size) }
 }
 
-// Slides the shorter tag along the longer, and scores the place where it fits best.
+// A code has at least one letter, as in KL, B6 or 4U.
+fn has_code(tag: [u8]) -> Bool { tag.first_items(code_size).any(byte => byte.is_letter()) }
+
+fn is_whole(tag: [u8]) -> Bool {
+  tag.size >= if has_code(tag) { code_size + serial_size } else { number_size }
+}
+
 fn tag_points(one: [u8], other: [u8]) -> Int {
+  if has_code(one) == has_code(other) { return best_fit(one, other) }
+  (coded, number) = if has_code(one) { (one, other) } else { (other, one) }
+  serial = coded[min(code_size, coded.size)..]
+
+  // The code stands for four digits that we don't know.
+  if serial.size == serial_size { return best_fit(concat(["????", serial]), number) }
+
+  // A scrap's first two characters may be a code, or the end of one and a digit that counts.
+  max(best_fit(serial, number), best_fit(coded, number))
+}
+
+// Slides the shorter tag along the longer, and scores the place where it fits best.
+fn best_fit(one: [u8], other: [u8]) -> Int {
   (short, long) = if one.size <= other.size { (one, other) } else { (other, one) }
 
   // A scrap has to fit inside a whole tag, but two scraps may only overlap, or not even that.
-  overhang = if long.size >= whole_tag_size { 0 } else { short.size }
+  overhang = if is_whole(long) { 0 } else { short.size }
   var best = tag_conflict_points
   for shift in -overhang..=long.size - short.size + overhang {
     best = max(best, fit_points(short[max(-shift, 0)..], long[max(shift, 0)..]))

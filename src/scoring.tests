@@ -15,7 +15,11 @@ test "more of a tag is better evidence" {
 
 test "one misread character halves the points, and more count against the pair" {
   expect tag_points("0074128456", "0074123456") == 25
-  expect tag_points(each("0074128856", "3457", "4560", "AF123456"), "KL123456") == -25
+  expect tag_points(each("0074128856", "23457", "34560", "AF123456"), "KL123456") == -25
+  expect tag_points(each("3457", "4560"), "0074123456") == -25
+
+  // These could be the four digits that the short form leaves out.
+  expect tag_points(each("3457", "4560"), "KL123456") == 0
 }
 
 test "two scraps may overlap, and never conflict" {
@@ -102,7 +106,7 @@ test "whole tags in different forms are scored by their last six digits" (digits
   serial = number[each(0..=4)..][..6]
   expected = match [0, 1, 2, 3, 4, 5].count(at => serial[at] != number[4 + at]) {
     0 => 45
-    1 => 22
+    1 => 17
     else => -25
   }
 
