@@ -26,8 +26,21 @@ for command in match dispatch handover; do bags $command B1 C1 > /dev/null; done
 same "$(stat -c %i desk/delivered/B1+C1 desk/delivered/C1+B1)" "$inodes"
 same "$(bags recover)" "3 cases in order, 0 problems"
 
+# A file that's far too large to be a case is listed, and isn't read. This one takes up no space.
+truncate -s 100G desk/found/B2
+code=0
+bags recover > report || code=$?
+same "$code $(tail -n 1 report)" "4 3 cases in order, 1 problem"
+rm desk/found/B2
+
 # A named pipe in a case's place is listed, and isn't waited on.
 mkfifo desk/found/B2
 code=0
 timeout 60 "$PROGRAM" recover > report || code=$?
 same "$code $(tail -n 1 report)" "4 3 cases in order, 1 problem"
+rm desk/found/B2
+
+# The longest details that a command line can hold, with every character escaped, still read back.
+quotes=$(head -c 131000 /dev/zero | tr '\0' '"')
+same "$(bags found "a$quotes" --note "$quotes")" B2
+same "$(bags recover)" "4 cases in order, 0 problems"
