@@ -36,6 +36,9 @@ claim before Desk.perform(_, cases, pattern, step) inside Desk.advance, Desk.rep
 claim before Search.report(search) { desk.has_saved_rejections(search.rejected) }
 claim never uses ranking.rank except [Search.report]
 
+// Anyone may put a file on the desk, so none is read whole unless it easily fits in memory.
+claim before io.Folder.read(_, _, max_bytes) { max_bytes <= 100_000_000 }
+
 // Tracks found bags and passengers' claims, as files in folders that are named for their stages.
 data Options {
   desk: cli.File?,  // the desk's folder, if it isn't ./desk
