@@ -44,7 +44,7 @@
 - Descriptions are compared by their words, with a few English synonyms and plurals.
 - `list` and `suggest` leave out held cases, and warn on standard error that there are problems.
 - A damaged file is noticed when a command reads it. `recover` reads them all. Its case isn't moved,
-  amended or rejected.
+  amended or rejected. A file of over 64 MiB counts as damaged.
 - A cancelled pair that's part way back to waiting is held unless it's rejected with the details that
   it has now.
 - The draft that a killed save leaves is removed without a word. A folder with such a name is listed.

@@ -11,6 +11,9 @@ import ./pairings { Pairing, Version, rejected_folder }
 import ./patterns { Move, Pattern, Side, Stage, Step, only, read_pattern }
 import ./survey { Group }
 
+// Details come from a command line, and this is far more than one can hold.
+const max_case_bytes = 64 * 1024 * 1024
+
 // A folder is missing. It isn't made again unasked, since it may have held cases.
 pub data NotADesk { path: Text }
 
@@ -102,8 +105,8 @@ pub fn Desk.find(self, id: Id) -> Link {
 pub fn Desk.read(self, link: Link) -> Details {
   claim if succeeds { result.id == link.id and Details.decode returned result }
 
-  saved = @top.read(link.path()) catch e {
-    if e.reason is not :denied | :is_folder | :not_file | :link { fail e }
+  saved = @top.read(link.path(), max_case_bytes) catch e {
+    if e.reason is not :denied | :is_folder | :not_file | :link | :too_large { fail e }
     fail Unreadable { link, reason: "{e.reason}" }
   }
 
