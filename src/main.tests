@@ -413,6 +413,16 @@ test "nothing runs while any folder is missing, until init makes it again" with 
   })
 }
 
+test "a file in place of the desk or any of its folders means that there's no desk" with scenarios {
+  path = each(Folder.all.map(folder => "desk/{folder.name}") + ["desk/rejected", "desk"])
+  with_desk(() => {
+    main_host().run_function(() => io.Folder.open_to_edit(".").remove_tree(path))
+    write_file(path, "")
+    expect run_command("found pram")
+      == CommandResult { exit_code: 2, stderr: "bags: {path}: it isn't a folder\n" }
+  })
+}
+
 // A refusal says that nothing changed, and a damaged file sends for a supervisor.
 test "a failing disk isn't reported as a refusal or as a damaged file" with scenarios {
   set_time_limit(300s)
