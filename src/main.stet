@@ -145,6 +145,7 @@ fn main() -> u8 {
   outcome = run(options.desk?.path() else "desk", options.command) catch e {
     match e {
       NotADesk(missing) => failure(:no_desk, "{missing.path} is missing. `bags init` makes a desk")
+      io.Error(error) if error.reason is :not_folder => failure(:no_desk, error.unquoted())
       io.Error(error) => failure(:disk, error.unquoted())
     }
   }
