@@ -59,6 +59,13 @@ test "a description scores by its words, whatever their order or form" {
   expect points == [30, 30, 12, 0]
 }
 
+test "an apostrophe doesn't make a word for two descriptions to share" {
+  apostrophe = each("'", "’")
+  pram = clues("child{apostrophe}s pram")
+  expect score(pram, clues("men{apostrophe}s skis")).description == 0
+  expect score(pram, clues(each("childs pram", "child pram"))).description == 30
+}
+
 test "a score is the same from both sides, and at most 100" (one: Details, other: Details) {
   forward = score(Clues.of(one), Clues.of(other))
   expect forward == score(Clues.of(other), Clues.of(one))
