@@ -24,7 +24,9 @@ table points_for_agreeing(characters: Size) -> Int {
   else  => 50
 }
 
-const filler_words: Set<Text> = Set.of(["a", "an", "and", "bag", "in", "of", "on", "the", "with"])
+// The "s" is what's left of an apostrophe, as in "child's".
+const filler_words: Set<Text> =
+  Set.of(["a", "an", "and", "bag", "in", "of", "on", "s", "the", "with"])
 
 table usual_word(word: Str) -> Str {
   "gray"                   => "grey"
