@@ -122,6 +122,10 @@ fn pair_of(one: Id, other: Id) -> Pair {
 }
 
 pub fn reject(edit desk: Desk, one: Id, other: Id) -> Text {
+  claim if succeeds {
+    Pair.of(one, other) is some(named) and Desk.reject(_, named, :waiting) returned _
+  }
+
   pair = pair_of(one, other)
   for id in [one, other] { _ = waiting_link(desk, id) }
   desk.reject(pair, :waiting)

@@ -84,6 +84,11 @@ pub fn Desk.open(path: Path) -> Desk {
       and io.Folder.sync(_, "") returned _
   }
 
+  // Recovery never pairs anything.
+  claim before Desk.perform(_, _, _, step) {
+    if step is :link(_, _, to) { to is :waiting }
+  }
+
   (top, lock) = open_locked(path)
   for name in folder_names() {
     if not top.exists(name) { fail NotADesk { path: top.name_of(name) } }
@@ -175,6 +180,10 @@ pub fn Desk.file(edit self, new: Details) {
     is_durable and not (old self).mentions(new.id)
   }
 
+  claim before io.Folder.save_new(_, path, saved) {
+    path == Cases.single(new.id).link(new.id.side, :waiting).path() and saved == new.encode().bytes
+  }
+
   claim never uses files except [io.Folder.save_new]
 
   if @is_in_use(new.id) { fail Refusal { reason: "{new.id} is another case's id" } }
@@ -186,8 +195,9 @@ pub fn Desk.file(edit self, new: Details) {
 // Swaps a new file in under the same name. A rejection's link keeps the details that were rejected.
 pub fn Desk.amend(self, new: Details) {
   claim never uses files except [io.Folder.save]
-  claim before io.Folder.save(_, path, _, _, is_durable) {
+  claim before io.Folder.save(_, path, saved, _, is_durable) {
     is_durable
+      and saved == new.encode().bytes
       and not @held.has(new.id)
       and any link in @links { link.id == new.id and path == link.path() }
   }
@@ -220,6 +230,10 @@ spec fn Desk.has_rejection(self, pair: Pair) -> Bool {
 }
 
 pub fn Desk.reject(edit self, pair: Pair, stage: Stage) {
+  claim before Desk.link(_, _, _, to) {
+    last Desk.pairing returned current and to == current.path()
+  }
+
   claim if succeeds { @has_rejection(pair) }
   claim if succeeds {
     last Desk.pairing(_, pair, stage, stage) returned current

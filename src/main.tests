@@ -546,6 +546,23 @@ test "a pair moves toward delivery, and each command can be repeated" with scena
   })
 }
 
+test "every command takes the claim before the bag too" with scenarios {
+  with_desk(() => {
+    plant("")
+    for (command, after) in [
+      ("reject", cancelled),
+      ("match --anyway", "{matched} rejected/B1+C1"),
+      ("cancel", cancelled),
+      ("match --anyway", "{matched} rejected/B1+C1"),
+      ("dispatch", "claimed/C2 dispatched/B1+C1 dispatched/C1+B1 found/B2 rejected/B1+C1"),
+      ("handover", "claimed/C2 delivered/B1+C1 delivered/C1+B1 found/B2 rejected/B1+C1"),
+    ] {
+      _ = bags("{command} C1 B1")
+      expect names() == after
+    }
+  })
+}
+
 test "a paired case can't take another partner, or move with one" with scenarios {
   with_desk(() => {
     plant("")
