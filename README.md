@@ -77,10 +77,10 @@ order. None of them models a kill, a power cut or a second clerk.
 | A match, handover or cancellation is undone after its first link, and finished after its second | That a command makes those two links |
 | Recovery takes any pattern that it doesn't call impossible to one where each case is in exactly one stage, and a pair is in the same one. A group's pattern is exactly its links, and a group that's at rest has them all in one stage | Listing the links, sorting them into groups and repairing each group. Which patterns are impossible |
 | No command moves a pair while a link pairs its bag or its claim with another case, so its new links never give a bag two claims, or a claim two bags. Recovery only links cases back to waiting | That the desk's list of links is complete |
-| Before the first of a cancelled pair is linked back to waiting, their rejection is linked and synced, unless the desk already has it. It's for the details just read from their files. The later steps are taken only if the desk has some rejection of the two | That a rejection which the desk has in memory is on the disk |
+| Before the first of a cancelled pair is linked back to waiting, their rejection is linked and synced, unless the desk already has it. It's for the details just read from their files. Recovery takes the later steps only if the two are rejected with the details that it has just read | That a rejection which the desk has in memory is on the disk |
 | When `reject` succeeds, it has rejected the two cases that it was given, and its only link is that rejection | That both cases are waiting |
 | Filing and amending save the details that they're given, under that case's name | How details are written, and which ones `amend` keeps |
-| Every rejection in the folder when the desk is opened reaches the ranking, which leaves those pairings out, from either side. A note isn't part of a pairing | That a rejection's name reads back, which edits change a digest, and printing the ranking |
+| Every rejection in the folder when the desk is opened reaches the ranking, along with the details that were read from each case's file. It leaves those pairings out, from either side. A note isn't part of a pairing | That a rejection's name reads back, which edits change a digest, and printing the ranking |
 | Recovery changes a group only after every two names of each case have been found to be one file | The comparison of two files |
 | No move or recovery begins until each case's file has been read, and holds that case. No command moves or amends a held case | Which cases are held |
 | A new case never takes an id that a listed link, rejection or stray name mentions, even as a lost partner | Which number it takes, and finding the ids in a stray name |

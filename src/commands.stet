@@ -5,6 +5,7 @@ import unicode
 import ./desk { Desk, Refusal }
 import ./details { Description, Details, Line, Route, Tag }
 import ./links { Cases, Folder, Id, Link, Pair }
+import ./pairings { Version }
 import ./patterns { Move, Side, Stage }
 import ./ranking { Candidate, Search, Top }
 
@@ -96,8 +97,17 @@ fn waiting_link(desk: Desk, id: Id) -> Link {
   link
 }
 
+// Rejections are looked up by the details that were read from a case's file.
+spec fn is_as_read(candidate: Candidate) -> Bool {
+  any Desk.read(_, _) returned details { candidate.version == Version.of(details) }
+}
+
 // The cases in a folder, lowest number first.
 fn candidates(edit desk: Desk, folder: Folder) -> List<Candidate> {
+  claim if succeeds {
+    every candidate in result { is_as_read(candidate) }
+  }
+
   links = desk.at_rest().filter(link => link.folder == folder).sorted_by(link => link.id.number)
   desk.read_each(links).map(((_, details)) => Candidate.of(details))
 }
@@ -106,6 +116,10 @@ fn candidates(edit desk: Desk, folder: Folder) -> List<Candidate> {
 pub fn suggest(edit desk: Desk, only: Id?, top: Top) -> Search {
   claim if succeeds {
     every pairing in (old desk).rejected { result.rejected.has(pairing) }
+  }
+
+  claim if succeeds {
+    every candidate in result.cases + result.others { is_as_read(candidate) }
   }
 
   cases: List<Candidate> = match only {

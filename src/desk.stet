@@ -125,6 +125,12 @@ pub fn Desk.read(self, link: Link) -> Details {
 
 // Reads each of these cases that can be read, and holds the others.
 pub fn Desk.read_each(edit self, links: [Link]) -> List<(Link, Details)> {
+  claim if succeeds {
+    every case in result {
+      any Desk.read(_, _) returned details { details == case.1 }
+    }
+  }
+
   var cases = List<(Link, Details)>()
   for link in links {
     found = @read(link) catch Unreadable(file) {
