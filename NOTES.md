@@ -8,7 +8,8 @@
 - **Which details have to change to bring a rejected pairing back?** The tag, the route or the words
   of the description, on either side. A note, capitals, spacing and punctuation don't count. Details
   that are changed back are rejected again. Joining or splitting a word does count, as from
-  `hard-shell` to `hardshell`.
+  `hard-shell` to `hardshell` or from `child's` to `childs`. Ignoring that too would take a second
+  kind of digest, with the saved ones still looked up.
 - **May a clerk match a rejected pair by hand?** Yes, with `--anyway`, since a rejection can be a
   mistake and the spec only rules out suggesting it.
 - **"Exactly one stage after recovery" can't hold for an impossible pattern without a guess.** Those
@@ -16,6 +17,17 @@
 - **Should the desk know airlines' numbers?** It doesn't know that KL is 074, so a scrap of up to
   four digits never conflicts with `KL123456`: it could be the part that this form leaves out. A
   table of airlines would rank such wrong bags lower, but somebody would have to keep it up.
+- **Should a repair that the disk refuses stop the whole desk?** It does. If the disk fills up in the
+  middle of a cancellation, even `list` exits with 3 until there's room to finish it. The alternative
+  is to hold that pair and carry on.
+- **Should a case that a person removes be noticed?** It isn't, unless another name mentions it, since
+  the folders are the only state. Nor is a rejection, or a case that's moved to the top of the desk,
+  where other names are ignored. The pairing is then suggested again, or the id may be used again.
+  Noticing a move would mean listing every other name there, and a removal would need a second record.
+- **How long may a case's details be?** There's no limit. `list` pads each row to the longest tag and
+  route, so one tag of 100,000 characters makes a list of 11,000 cases print 1.1 GB until it's amended.
+- **Are descriptions always in English?** They're taken to be, and a plural is just a final s. So
+  `boxes` doesn't agree with `box`, and text without spaces, such as Japanese, is one word.
 
 ## Rules that must always hold
 1. No case ever vanishes. It's in at least one folder at every moment, even if the power fails.

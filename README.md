@@ -79,12 +79,12 @@ order. None of them models a kill, a power cut or a second clerk.
 | No command moves a pair while a link pairs its bag or its claim with another case, so its new links never give a bag two claims, or a claim two bags. Recovery only links cases back to waiting | That the desk's list of links is complete |
 | Before the first of a cancelled pair is linked back to waiting, their rejection is linked and synced, unless the desk already has it. It's for the details just read from their files. Recovery takes the later steps only if the two are rejected with the details that it has just read | That a rejection which the desk has in memory is on the disk |
 | When `reject` succeeds, it has rejected the two cases that it was given, and its only link is that rejection | That both cases are waiting |
-| Filing and amending save the details that they're given, under that case's name | How details are written, and which ones `amend` keeps |
+| Filing and amending save nothing but the details that they're given, under that case's name | That they do save, how details are written, and which ones `amend` keeps |
 | Every rejection in the folder when the desk is opened reaches the ranking, along with the details that were read from each case's file. It leaves those pairings out, from either side. A note isn't part of a pairing | That a rejection's name reads back, which edits change a digest, and printing the ranking |
 | Recovery changes a group only after every two names of each case have been found to be one file | The comparison of two files |
 | No move or recovery begins until each case's file has been read, and holds that case. No command moves or amends a held case | Which cases are held |
 | A new case never takes an id that a listed link, rejection or stray name mentions, even as a lost partner | Which number it takes, and finding the ids in a stray name |
-| Opening a desk lists no folder until it has locked the desk, and synced both that folder and the desk's own | That the lock is kept until the command ends |
+| Opening a desk lists no folder until it has locked the desk, and synced both that folder and the desk's own | That the lock is kept until the command ends, and that it's still the desk's folder that's locked |
 
 Those mostly say what never happens. That a fair command is accepted is only tested.
 
@@ -103,9 +103,11 @@ rejection's link, and removing a name that looks like a killed save's draft.
   operation on a simulated machine.
 - Each kind of move, under a real SIGKILL at each link, unlink, rename and sync, and then the same
   for the recovery of each pattern that's left. test/kill.sh skips itself if strace is missing.
-- Clerks who work at the same time, and random days at the desk against a model.
+- A power cut after an `init` that was cut short.
+- Clerks who work at the same time, a supervisor who swaps the desk under its lock, and random days
+  at the desk against a model.
 - All 4,096 patterns in memory. On the simulated disk, each pattern that a kill can leave is tried
   with a copy in place of a link and with a damaged file, and a pair's with one link more or less.
-- The scores, and the order of suggestions.
+- The scores, with scraps from both forms of a tag, and the order of suggestions.
 - Size. With 15,000 bags and 15,000 claims waiting and 200,000 pairs delivered, a move took 0.4 s.
   Ranking every claim took 29 s, most of it with the desk unlocked. test/size.py runs a smaller desk.
