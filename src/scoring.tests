@@ -43,6 +43,19 @@ test "a short tag's six digits have to be the last six" {
   expect tag_points("KL741234", "0074123456") == -25
 }
 
+test "a known airline's code stands for its number" {
+  expect tag_points(each("987", "0117123456"), "KL123456") == -25
+  expect tag_points("074", "KL123456") == 15
+  expect tag_points(each("0074123456", "2074123456"), each("KL123456", "KL12?456")) == 50
+}
+
+test "other codes, scraps with a code and tags with letters aren't looked up" {
+  expect tag_points(each("987", "074"), each("XQ123456", "K?123456", "KL12", "KL12345A")) == 0
+  expect tag_points("0117123456", "XQ123456") == 45
+  expect tag_points("74KL123456", "KL123456") == 45
+  expect tag_points("17SK123456", "KL123456") == 45
+}
+
 test "a route scores by its airports and legs" {
   points = ["LIS-AMS-OSL", "AMS-OSL", "OSL-AMS-LIS", "osl", "JFK", ""].map(route => {
     score(clues("x", route), clues("x", "LIS-AMS-OSL")).route
