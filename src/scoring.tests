@@ -132,3 +132,55 @@ test "whole tags in different forms are scored by their last six digits" (digits
 
   expect tag_points("{each("KL", "B6", "4U")}{serial}", number) == expected
 }
+
+// Each known airline's code and number, as the desk's owner listed them.
+fn known_airlines() -> List<(Text, Text)> {
+  listed = "AA 001, AC 014, AF 057, AY 105, B6 279, BA 125, DL 006, DY 328, EK 176, IB 075, "
+    + "KL 074, LH 220, LX 724, OS 257, QR 157, SK 117, SQ 618, TK 235, TP 047, UA 016"
+  listed.split_text(", ").map(airline => (copy airline[..2], copy airline[3..]))
+}
+
+// Whether the piece is somewhere in the tag, where a ? may be any digit.
+fn could_be_part(piece: Str, tag: Str) -> Bool {
+  any start in 0..=tag.size - piece.size {
+    every at in 0..piece.size { tag[start + at] == '?' or tag[start + at] == piece[at] }
+  }
+}
+
+// Five digits are too few for a misread one to be forgiven.
+test "a short scrap counts against a known airline's tag just when it can't be part of it" (
+  digits: [Digit; 10],
+  other_digits: [Digit; 10],
+  smudged: Place,
+) {
+  var serial = copy scrap(digits, none, 4, 10).bytes
+  if smudged < 6 { serial[smudged] = '?' }
+  other = scrap(other_digits, none, 0, 10)
+  for (code, number) in known_airlines() {
+    ten_digits = "?{number}{serial.utf8_lossy()}"
+    for whole in [other, "{digits[0]}{number}{scrap(digits, none, 4, 10)}"] {
+      for size in 1..=5 {
+        for from in 0..=10 - size {
+          piece = whole[from..from + size]
+          points = tag_points(piece, concat([code, serial]))
+          expect (points < 0) == not could_be_part(piece, ten_digits)
+        }
+      }
+    }
+  }
+}
+
+test "six digits that agree don't make another airline's bag a match" (digits: [Digit; 10]) {
+  serial = scrap(digits, none, 4, 10)
+  for (code, number) in known_airlines() {
+    for (_, other) in known_airlines() {
+      expected = match [0, 1, 2].count(at => number[at] != other[at]) {
+        0 => 50
+        1 => 25  // It may have been misread.
+        else => -25
+      }
+
+      expect tag_points("{code}{serial}", "{digits[0]}{other}{serial}") == expected
+    }
+  }
+}
