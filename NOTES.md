@@ -14,9 +14,6 @@
   mistake and the spec only rules out suggesting it.
 - **"Exactly one stage after recovery" can't hold for an impossible pattern without a guess.** Those
   cases are listed and left as they are, and no command changes them until a supervisor has.
-- **Should the desk know airlines' numbers?** It doesn't know that KL is 074, so a scrap of up to
-  four digits never conflicts with `KL123456`: it could be the part that this form leaves out. A
-  table of airlines would rank such wrong bags lower, but somebody would have to keep it up.
 - **Should a repair that the disk refuses stop the whole desk?** It does. If the disk fills up in the
   middle of a cancellation, even `list` exits with 3 until there's room to finish it. The alternative
   is to hold that pair and carry on.
@@ -52,7 +49,9 @@
   the lower number.
 - One misread character halves a tag's points, if five others agree. Fewer than three that agree
   earn nothing. A scrap conflicts with a whole tag if it fits nowhere in it, and never with another
-  scrap. `KL123456` and `B6123456` agree with `0074123456` by its last six digits.
+  scrap.
+- An airline's code is two characters with at least one letter, as in `KL`, `B6` or `4U`. A digit
+  that's torn from a code, as in `6123` from `B6123456`, is taken for one of the tag's ten.
 - Descriptions are compared by their words, with a few English synonyms and plurals.
 - `list` and `suggest` leave out held cases, and warn on standard error that there are problems.
 - A damaged file is noticed when a command reads it. `recover` reads them all. Its case isn't moved,

@@ -35,6 +35,16 @@ accounts need write access to each other's files, as from a shared group and `um
 A score is up to 50 for the tag, 20 for the route and 30 for the description. A tag may be any scrap,
 with `?` for a character that can't be read. Tags that conflict cost 25.
 
+A whole tag is ten digits, as in `0074123456`, or an airline's code and the last six, as in
+`KL123456`. The desk knows these airlines' numbers:
+
+    AA 001   AC 014   AF 057   AY 105   B6 279   BA 125   DL 006   DY 328   EK 176   IB 075
+    KL 074   LH 220   LX 724   OS 257   QR 157   SK 117   SQ 618   TK 235   TP 047   UA 016
+
+So against a tag that has no letters, `KL123456` is scored as `?074123456`. Any other airline's code
+stands for four unknown digits: `XQ123456` earns 45 against any ten digits that end in 123456, and
+no scrap of up to four digits conflicts with it. A scrap with a code, such as `KL12`, isn't looked up.
+
 The exit code is 1 if the desk refuses, 2 for a bad command line or no desk, 3 if the disk fails,
 and 4 if `recover` lists something for a supervisor.
 

@@ -11,6 +11,31 @@ const number_size = 10
 const code_size = 2
 const serial_size = 6
 
+// The second to fourth of a tag's ten digits. README.md lists these airlines too.
+table airline_number(code: [u8]) -> Str? {
+  "AA" => "001"
+  "AC" => "014"
+  "AF" => "057"
+  "AY" => "105"
+  "B6" => "279"
+  "BA" => "125"
+  "DL" => "006"
+  "DY" => "328"
+  "EK" => "176"
+  "IB" => "075"
+  "KL" => "074"
+  "LH" => "220"
+  "LX" => "724"
+  "OS" => "257"
+  "QR" => "157"
+  "SK" => "117"
+  "SQ" => "618"
+  "TK" => "235"
+  "TP" => "047"
+  "UA" => "016"
+  else => none
+}
+
 // One character may have been misread if this many others agree.
 const enough_to_forgive = 5
 
@@ -77,6 +102,9 @@ fn overlap(one: Set<Text>, other: Set<Text>, points: Int) -> Int {
 // A code has at least one letter, as in KL, B6 or 4U.
 fn has_code(tag: [u8]) -> Bool { tag.first_items(code_size).any(byte => byte.is_letter()) }
 
+// Digits, any of which may be a ?.
+fn has_no_letters(tag: [u8]) -> Bool { not tag.any(byte => byte.is_letter()) }
+
 fn is_whole(tag: [u8]) -> Bool {
   tag.size >= if has_code(tag) { code_size + serial_size } else { number_size }
 }
@@ -86,8 +114,16 @@ fn tag_points(one: [u8], other: [u8]) -> Int {
   (coded, number) = if has_code(one) { (one, other) } else { (other, one) }
   serial = coded[min(code_size, coded.size)..]
 
-  // The code stands for four digits that we don't know.
-  if serial.size == serial_size { return best_fit(concat(["????", serial]), number) }
+  if serial.size == serial_size {
+    // The code stands for four digits. We never know the first, and may know the airline's three.
+    var digits: [u8; number_size] = ['?'; number_size]
+    digits[4..].copy_from(serial)
+    if has_no_letters(serial) and has_no_letters(number) {
+      if airline_number(coded[..code_size]) is some(airline) { digits[1..4].copy_from(airline) }
+    }
+
+    return best_fit(digits, number)
+  }
 
   // A scrap's first two characters may be a code, or the end of one and a digit that counts.
   max(best_fit(serial, number), best_fit(coded, number))

@@ -6,7 +6,7 @@ fn clues(description: Str, route: Str = "") -> Clues {
 
 test "more of a tag is better evidence" {
   expect tag_points("0074123456", "0074123456") == 50
-  expect tag_points("KL123456", "0074123456") == 45
+  expect tag_points("XQ123456", "0074123456") == 45
   expect tag_points("12?456", "0074123456") == 35
   expect tag_points("3456", "0074123456") == 25
   expect tag_points("412", "0074123456") == 15
@@ -16,10 +16,10 @@ test "more of a tag is better evidence" {
 test "one misread character halves the points, and more count against the pair" {
   expect tag_points("0074128456", "0074123456") == 25
   expect tag_points(each("0074128856", "23457", "34560", "AF123456"), "KL123456") == -25
-  expect tag_points(each("3457", "4560"), "0074123456") == -25
+  expect tag_points(each("3457", "4560"), each("0074123456", "KL123456")) == -25
 
-  // These could be the four digits that the short form leaves out.
-  expect tag_points(each("3457", "4560"), "KL123456") == 0
+  // These could be the four digits that an unknown airline's code stands for.
+  expect tag_points(each("3457", "4560"), "XQ123456") == 0
 }
 
 test "two scraps may overlap, and never conflict" {
@@ -28,14 +28,17 @@ test "two scraps may overlap, and never conflict" {
 }
 
 test "a scrap of a tag's ten digits fits its short form, and other scraps" {
-  expect tag_points("00741234", "KL123456") == 25
-  expect tag_points("00741", "KL123456") == 0
+  expect tag_points("00741234", "KL123456") == 45
+  expect tag_points("00741", "KL123456") == 25
+  expect tag_points("00741234", "XQ123456") == 25
+  expect tag_points("00741", "XQ123456") == 0
   expect tag_points("00741234", "74123456") == 45
   expect tag_points("3456", "00741234") == 0
 }
 
 test "a digit in an airline's code isn't a misread digit of its number" {
-  expect tag_points("B6123456", "0279123456") == 45
+  expect tag_points("B6123456", "0279123456") == 50
+  expect tag_points("U2123456", "0279123456") == 45
   expect tag_points("B61234", "0279123456") == 25
 }
 
@@ -106,11 +109,19 @@ fn scrap(digits: [Digit; 10], code: Str?, from: Place, to: Place) -> Text {
   "  {shown}{number[4..]}"[from..to].trim()
 }
 
+// These digits as they'd be on one of this airline's tags. An unknown airline may have any number.
+fn issued_by(code: Str, take digits: [Digit; 10]) -> [Digit; 10] {
+  (_, number) = known_airlines().first_where(airline => airline.0 == code) else return digits
+  for at, digit in number.bytes { digits[1 + at] = Int(digit - '0') }
+  digits
+}
+
 test "any two scraps of one tag, in either form, earn the digits that they share" (
-  digits: [Digit; 10],
+  drawn: [Digit; 10],
   cuts: [Place; 4],
 ) {
-  code = each("KL", "B6", "4U")
+  code = each("KL", "B6", "XQ", "U2", "4U")
+  digits = issued_by(code, drawn)
   (from, to) = (min(cuts[0], cuts[1]), max(cuts[0], cuts[1]))
   (other_from, other_to) = (min(cuts[2], cuts[3]), max(cuts[2], cuts[3]))
   one = scrap(digits, each(none, code), from, to)
@@ -121,7 +132,7 @@ test "any two scraps of one tag, in either form, earn the digits that they share
   expect tag_points(one, other) >= [0, 0, 0, 15, 25, 35, 45][shared]
 }
 
-test "whole tags in different forms are scored by their last six digits" (digits: [Digit; 10]) {
+test "an unknown airline's whole tags are scored by their last six digits" (digits: [Digit; 10]) {
   number = scrap(digits, none, 0, 10)
   serial = number[each(0..=4)..][..6]
   expected = match [0, 1, 2, 3, 4, 5].count(at => serial[at] != number[4 + at]) {
@@ -130,7 +141,7 @@ test "whole tags in different forms are scored by their last six digits" (digits
     else => -25
   }
 
-  expect tag_points("{each("KL", "B6", "4U")}{serial}", number) == expected
+  expect tag_points("{each("XQ", "U2", "4U")}{serial}", number) == expected
 }
 
 // Each known airline's code and number, as the desk's owner listed them.
