@@ -59,6 +59,29 @@ test "other codes, scraps with a code and tags with letters aren't looked up" {
   expect tag_points("17SK123456", "KL123456") == 45
 }
 
+// Scores two tags as a clerk typed them.
+fn typed_points(one: Str, other: Str) -> Int {
+  case = Details { id: Id { side: :bag, number: 1 }, description: "pram" }
+  score(Clues.of(Details { ..case, tag: one }), Clues.of(Details { ..case, tag: other })).tag
+}
+
+test "a tag that's copied as it's printed agrees with itself" {
+  printed = each("0074 KL 123456", "0074kl123456", "?074 KL 12?456")
+  expect typed_points(printed, each("0074123456", "KL123456", "0074 KL 123456")) == 50
+  expect typed_points(printed, "0074999111") == -25
+}
+
+test "a printed tag keeps the points that it earns with its code" {
+  expect typed_points("0074 KL 123456", "KL12") == 25
+  expect typed_points("0074 KL 123456", "XQ123456") == 45
+}
+
+test "only four digits, a code and six digits are tried without the code" {
+  other = each("007499123456", "0074 KL 12345", "0074 KL 1234567", "0074 KL 12345A")
+  expect typed_points(other, "0074123456") == -25
+  expect typed_points("007A KL 123456", "0074123456") == 22
+}
+
 test "a route scores by its airports and legs" {
   points = ["LIS-AMS-OSL", "AMS-OSL", "OSL-AMS-LIS", "osl", "JFK", ""].map(route => {
     score(clues("x", route), clues("x", "LIS-AMS-OSL")).route
