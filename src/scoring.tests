@@ -218,3 +218,63 @@ test "six digits that agree don't make another airline's bag a match" (digits: [
     }
   }
 }
+
+type Form = ten_digits | short | printed
+
+// A whole tag, with a ? for the digit at `smudged`, if it has one there.
+fn written(digits: [Digit; 10], code: Str, form: Form, smudged: Place) -> Text {
+  var number = scrap(digits, none, 0, 10)
+  if smudged < 10 { number = "{number[..smudged]}?{number[smudged + 1..]}" }
+  match form {
+    :ten_digits => number
+    :short => "{code}{number[4..]}"
+    :printed => "{number[..4]} {code} {number[4..]}"
+  }
+}
+
+test "a true scrap never counts against its tag, whichever way that's written" (
+  drawn: [Digit; 10],
+  smudged: Place,
+  scrap_smudged: Place,
+) {
+  for code in known_airlines().map(airline => copy airline.0) + ["XQ", "U2", "4U"] {
+    digits = issued_by(code, drawn)
+    number = written(digits, code, :ten_digits, scrap_smudged)
+    for form in Form.all {
+      tag = details.tag_characters(written(digits, code, form, smudged))
+      for from in 0..10 {
+        for to in from..=10 { expect tag_points(number[from..to], tag) >= 0 }
+      }
+    }
+  }
+}
+
+test "a whole tag agrees with itself, whichever ways it's written" (
+  drawn: [Digit; 10],
+  smudged: Place,
+) {
+  code = each("KL", "B6", "XQ", "U2", "4U")
+  digits = issued_by(code, drawn)
+  (form, other_form) = (each(Form.all), each(Form.all))
+  one = written(digits, code, form, smudged)
+  other = written(digits, code, other_form, 10)
+
+  // The short form may share only five digits that can be read, and the others share nine.
+  least = if form is :short or other_form is :short { 35 } else { 50 }
+  expect typed_points(one, other) >= least and typed_points(other, one) >= least
+}
+
+test "copying the code as well as the ten digits never costs points" (
+  digits: [Digit; 10],
+  smudged: Place,
+  cuts: [Place; 2],
+) {
+  printed = written(digits, each("KL", "B6", "XQ", "4U", "K?", "?6", "??"), :printed, smudged)
+  number = written(digits, "", :ten_digits, smudged)
+  other = each(
+    scrap(digits, each(none, "KL"), min(cuts[0], cuts[1]), max(cuts[0], cuts[1])),
+    written(digits, "AF", each(Form.all), 10),
+  )
+
+  expect typed_points(printed, other) >= typed_points(number, other)
+}
