@@ -52,6 +52,7 @@
   scrap.
 - An airline's code is two characters with at least one letter, as in `KL`, `B6` or `4U`. A digit
   that's torn from a code, as in `6123` from `B6123456`, is taken for one of the tag's ten.
+- A printed tag's code may be unreadable, as in `0074 ?? 123456`. Twelve digits aren't a printed tag.
 - Descriptions are compared by their words, with a few English synonyms and plurals.
 - `list` and `suggest` leave out held cases, and warn on standard error that there are problems.
 - A damaged file is noticed when a command reads it. `recover` reads them all. Its case isn't moved,

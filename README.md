@@ -36,7 +36,8 @@ A score is up to 50 for the tag, 20 for the route and 30 for the description. A 
 with `?` for a character that can't be read. Tags that conflict cost 25.
 
 A whole tag is ten digits, as in `0074123456`, or an airline's code and the last six, as in
-`KL123456`. The desk knows these airlines' numbers:
+`KL123456`, or both, as it's printed: `0074 KL 123456`. A printed tag of any airline is tried with
+and without its code, and the better score counts. The desk knows these airlines' numbers:
 
     AA 001   AC 014   AF 057   AY 105   B6 279   BA 125   DL 006   DY 328   EK 176   IB 075
     KL 074   LH 220   LX 724   OS 257   QR 157   SK 117   SQ 618   TK 235   TP 047   UA 016

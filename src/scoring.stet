@@ -6,10 +6,11 @@ const description_points = 30
 const tag_conflict_points = -25  // This doesn't rule a bag out, since bags do get new tags.
 
 // A whole tag is ten digits, as in 0074123456, or its airline's code and the last six of them, as
-// in KL123456.
+// in KL123456, or both, as it's printed: 0074 KL 123456.
 const number_size = 10
 const code_size = 2
 const serial_size = 6
+const prefix_size = number_size - serial_size
 
 // The second to fourth of a tag's ten digits. README.md lists these airlines too.
 table airline_number(code: [u8]) -> Str? {
@@ -109,7 +110,25 @@ fn is_whole(tag: [u8]) -> Bool {
   tag.size >= if has_code(tag) { code_size + serial_size } else { number_size }
 }
 
+// The ten digits of a tag that was copied as it's printed.
+fn without_code(tag: [u8]) -> List<u8>? {
+  if tag.size != number_size + code_size { return none }
+
+  // A ? may be a letter of the code that can't be read.
+  if tag[prefix_size..][..code_size].all(byte => byte.is_digit()) { return none }
+  number = concat([tag[..prefix_size], tag.last_items(serial_size)])
+  if has_no_letters(number) { number } else { none }
+}
+
+// A printed tag is tried both with and without its code, on either side.
 fn tag_points(one: [u8], other: [u8]) -> Int {
+  var best = points_as_written(one, other)
+  if without_code(other) is some(number) { best = max(best, points_as_written(one, number)) }
+  if without_code(one) is some(number) { best = max(best, tag_points(number, other)) }
+  best
+}
+
+fn points_as_written(one: [u8], other: [u8]) -> Int {
   if has_code(one) == has_code(other) { return best_fit(one, other) }
   (coded, number) = if has_code(one) { (one, other) } else { (other, one) }
   serial = coded[min(code_size, coded.size)..]
@@ -117,9 +136,11 @@ fn tag_points(one: [u8], other: [u8]) -> Int {
   if serial.size == serial_size {
     // The code stands for four digits. We never know the first, and may know the airline's three.
     var digits: [u8; number_size] = ['?'; number_size]
-    digits[4..].copy_from(serial)
+    digits[prefix_size..].copy_from(serial)
     if has_no_letters(serial) and has_no_letters(number) {
-      if airline_number(coded[..code_size]) is some(airline) { digits[1..4].copy_from(airline) }
+      if airline_number(coded[..code_size]) is some(airline) {
+        digits[1..prefix_size].copy_from(airline)
+      }
     }
 
     return best_fit(digits, number)
