@@ -98,6 +98,23 @@ test "a description scores by its words, whatever their order or form" {
   expect points == [30, 30, 12, 0]
 }
 
+fn word_points(one: Str, other: Str) -> Int { score(clues(one), clues(other)).description }
+
+test word_points {
+  "brown boxes with scratches and patches", "brown box, scratch, patch" => 30
+  "glasses", "glass"  => 30
+  "brushes", "brush"  => 30
+  "Xes", "X"          => 30
+  "axes", "ax"        => 30
+  "axes", "axe"       => 30
+  "quiches", "quiche" => 30
+  "mousses", "mousse" => 30
+  "cases", "trolley"  => 30
+  "mousses", "mouse"  => 0
+  "capes", "cap"      => 0
+  "bathes", "bath"    => 0
+}
+
 test "an apostrophe doesn't make a word for two descriptions to share" {
   apostrophe = each("'", "’")
   pram = clues("child{apostrophe}s pram")
