@@ -115,6 +115,36 @@ test word_points {
   "bathes", "bath"    => 0
 }
 
+// Every word of up to `size` letters, from those that plurals turn on and one other.
+fn every_word(size: Size) -> List<Text> {
+  var words: List<Text> = [""]
+  for _ in 0..size {
+    words = [""] + words.flat_map(word => "cehsxo".chars.map(letter => "{word}{letter}"))
+  }
+
+  words
+}
+
+test "a plural agrees with its singular, in es after ch, sh, ss or x, and in s" {
+  for word in every_word(4) {
+    for ending in ["ch", "sh", "ss", "x"] {
+      expect word_points("{word}{ending}es", "{word}{ending}") == 30
+    }
+
+    if word.size == 3 or (word.size > 3 and not word.ends_with("s")) {
+      expect word_points("{word}s", word) == 30
+    }
+  }
+}
+
+test "a final e only goes unnoticed where a plural in es would add one" {
+  for word in every_word(4).filter(word => not word.is_empty()) {
+    if not ["ch", "sh", "ss", "x"].any(ending => word.ends_with(ending)) {
+      expect word_points("{word}e", word) == 0
+    }
+  }
+}
+
 test "an apostrophe doesn't make a word for two descriptions to share" {
   apostrophe = each("'", "’")
   pram = clues("child{apostrophe}s pram")
