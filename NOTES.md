@@ -23,8 +23,6 @@
   Noticing a move would mean listing every other name there, and a removal would need a second record.
 - **How long may a case's details be?** There's no limit. `list` pads each row to the longest tag and
   route, so one tag of 100,000 characters makes a list of 11,000 cases print 1.1 GB until it's amended.
-- **Are descriptions always in English?** They're taken to be, and a plural is just a final s. So
-  `boxes` doesn't agree with `box`, and text without spaces, such as Japanese, is one word.
 
 ## Rules that must always hold
 1. No case ever vanishes. It's in at least one folder at every moment, even if the power fails.
@@ -53,7 +51,8 @@
 - An airline's code is two characters with at least one letter, as in `KL`, `B6` or `4U`. A digit
   that's torn from a code, as in `6123` from `B6123456`, is taken for one of the tag's ten.
 - A printed tag's code may be unreadable, as in `0074 ?? 123456`. Twelve digits aren't a printed tag.
-- Descriptions are compared by their words, with a few English synonyms and plurals.
+- Descriptions are compared by their words, with a few English synonyms. A final e after ch, sh, ss
+  or x is ignored, since `axes` agrees with both `ax` and `axe`. So `luxe` agrees with `lux` too.
 - `list` and `suggest` leave out held cases, and warn on standard error that there are problems.
 - A damaged file is noticed when a command reads it. `recover` reads them all. Its case isn't moved,
   amended or rejected. A file of over 64 MiB counts as damaged.

@@ -46,6 +46,10 @@ So against a tag that has no letters, `KL123456` is scored as `?074123456`. Any 
 stands for four unknown digits: `XQ123456` earns 45 against any ten digits that end in 123456, and
 no scrap of up to four digits conflicts with it. A scrap with a code, such as `KL12`, isn't looked up.
 
+Descriptions are taken to be English, with words set apart, so text without spaces is one word. A
+plural in s agrees with its singular, and so does one in es after ch, sh, ss or x. Other plurals,
+such as `knives` or `buses`, aren't known.
+
 The exit code is 1 if the desk refuses, 2 for a bad command line or no desk, 3 if the disk fails,
 and 4 if `recover` lists something for a supervisor.
 

@@ -61,7 +61,22 @@ table usual_word(word: Str) -> Str {
   "case" or "trolley"      => "suitcase"
   "duffle" or "holdall"    => "duffel"
   "stroller" or "buggy"    => "pushchair"
+  "xes"                    => "x"  // It's too short for `stem`.
   else                     => word
+}
+
+fn without_s(word: Str) -> Str {
+  if word.size > 3 { word.trim_suffix("s") } else { word }
+}
+
+// What a plural and its singular have in common, which needn't be a word. "Axes" may be the plural
+// of "ax" or of "axe", so the e goes from a singular too.
+fn stem(word: Str) -> Str {
+  short = without_s(word)
+  has_plural_e = ["che", "she", "sse", "xe"].any(ending => short.ends_with(ending))
+
+  // "Glass" loses an s as if it were a plural, so "glasses" has to lose that one as well.
+  if has_plural_e { without_s(short.trim_suffix("e")) } else { short }
 }
 
 // A case's details, ready to be compared with many others.
@@ -75,8 +90,8 @@ pub fn Clues.of(case: Details) -> Clues {
 
   var words = Set<Text>()
   for word in details.words(case.description) {
-    singular = if word.size > 3 { word.strip_suffix("s") else word } else { word[..] }
-    if not filler_words.has(singular) { words.add(usual_word(singular)) }
+    root = stem(word)
+    if not filler_words.has(root) { words.add(usual_word(root)) }
   }
 
   Clues { tag: details.tag_characters(case.tag), route, words }
