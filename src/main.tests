@@ -76,6 +76,17 @@ test "bad details are refused" with scenarios {
   })
 }
 
+test "a pasted tag or route is refused" with scenarios {
+  command = each("found pram", "claim pram", "amend B1")
+  (option, value) = each(("--tag", "1".repeat(100_000)), ("--route", "OSL-".repeat(25_000)))
+  with_desk(() => {
+    _ = bags("found skis")
+    result = run_command("{command} {option} {value}")
+    expect result.exit_code == 2 and result.stdout == "" and result.stderr.contains(option)
+    expect bags("list") == "B1  found      skis\n"
+  })
+}
+
 test "a folder that isn't a desk is left alone" with scenarios {
   with_desk(() => {
     expect run_command("--desk other list") == CommandResult {
