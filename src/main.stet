@@ -39,6 +39,18 @@ claim never uses ranking.rank except [Search.report]
 // Anyone may put a file on the desk, so none is read whole unless it easily fits in memory.
 claim before io.Folder.read(_, _, max_bytes) { max_bytes <= 100_000_000 }
 
+// `list` pads every row to the longest tag and route, so neither is saved with over 60 characters
+// unless that case already had it.
+claim before Desk.file(_, new) { new.tag.size <= 60 and new.route.size <= 60 }
+
+claim before Desk.amend(_, new) {
+  any Desk.read(_, _) returned was {
+    was.id == new.id
+      and (new.tag.size <= 60 or new.tag == was.tag)
+      and (new.route.size <= 60 or new.route == was.route)
+  }
+}
+
 // Tracks found bags and passengers' claims, as files in folders that are named for their stages.
 data Options {
   desk: cli.File?,  // the desk's folder, if it isn't ./desk
