@@ -21,8 +21,6 @@
   the folders are the only state. Nor is a rejection, or a case that's moved to the top of the desk,
   where other names are ignored. The pairing is then suggested again, or the id may be used again.
   Noticing a move would mean listing every other name there, and a removal would need a second record.
-- **How long may a case's details be?** There's no limit. `list` pads each row to the longest tag and
-  route, so one tag of 100,000 characters makes a list of 11,000 cases print 1.1 GB until it's amended.
 
 ## Rules that must always hold
 1. No case ever vanishes. It's in at least one folder at every moment, even if the power fails.

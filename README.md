@@ -50,6 +50,10 @@ Descriptions are taken to be English, with words set apart, so text without spac
 plural in s agrees with its singular, and so does one in es after ch, sh, ss or x. Other plurals,
 such as `knives` or `buses`, aren't known.
 
+A `--tag` or a `--route` takes up to 60 characters, as typed. A case that was saved with a longer one
+keeps it until it's amended, and `list` pads every row to it until then. Descriptions and notes
+have no such limit.
+
 The exit code is 1 if the desk refuses, 2 for a bad command line or no desk, 3 if the disk fails,
 and 4 if `recover` lists something for a supervisor.
 
@@ -95,6 +99,7 @@ order. None of them models a kill, a power cut or a second clerk.
 | Before the first of a cancelled pair is linked back to waiting, their rejection is linked and synced, unless the desk already has it. It's for the details just read from their files. Recovery takes the later steps only if the two are rejected with the details that it has just read | That a rejection which the desk has in memory is on the disk |
 | When `reject` succeeds, it has rejected the two cases that it was given, and its only link is that rejection | That both cases are waiting |
 | Filing and amending save nothing but the details that they're given, under that case's name | That they do save, how details are written, and which ones `amend` keeps |
+| No tag or route of over 60 characters is saved, unless it was read from that same case's file | That a longer one exits with 2, that 60 are accepted, and that a case which has a longer one still works |
 | Every rejection in the folder when the desk is opened reaches the ranking, along with the details that were read from each case's file. It leaves those pairings out, from either side. A note isn't part of a pairing | That a rejection's name reads back, which edits change a digest, and printing the ranking |
 | Recovery changes a group only after every two names of each case have been found to be one file | The comparison of two files |
 | No move or recovery begins until each case's file has been read, and holds that case. No command moves or amends a held case | Which cases are held |

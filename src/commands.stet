@@ -9,10 +9,17 @@ import ./pairings { Version }
 import ./patterns { Move, Side, Stage }
 import ./ranking { Candidate, Search, Top }
 
+// Only what's typed is limited. A limit on Tag or Route would make a longer one that's already
+// saved count as damaged. Both are ASCII, so their size is their number of characters.
+const max_typed_size = 60
+
+type TypedTag = Tag where it.size <= max_typed_size, "takes at most 60 characters"
+type TypedRoute = Route where it.size <= max_typed_size, "takes at most 60 characters"
+
 pub data NewCase {
   description: Description,  // colour, make, kind and marks
-  tag: Tag = "",  // as much of the tag as is known, with ? for an unreadable character
-  route: Route = "",  // the airports that are known, in order, such as LIS-AMS-OSL
+  tag: TypedTag = "",  // as much of the tag as is known, with ? for an unreadable character
+  route: TypedRoute = "",  // the airports that are known, in order, such as LIS-AMS-OSL
   note: Line = "",  // a shelf, a name or a phone number, which isn't used for ranking
   id: Id?,  // file it under this id, so that running the command twice files it once
 }
@@ -37,8 +44,8 @@ pub fn file(edit desk: Desk, side: Side, new: NewCase) -> Text {
 
 pub data Changes {
   description: Description?,
-  tag: Tag?,  // an empty one clears it, as with the route and the note
-  route: Route?,
+  tag: TypedTag?,  // an empty one clears it, as with the route and the note
+  route: TypedRoute?,
   note: Line?,
 }
   where description is not none or tag is not none or route is not none or note is not none,

@@ -87,6 +87,50 @@ test "a pasted tag or route is refused" with scenarios {
   })
 }
 
+test "a tag or a route may have 60 characters, counting its spaces and dashes" with scenarios {
+  (command, id) = each(("found pram", "B2"), ("claim pram", "C1"), ("amend B1", "B1"))
+  (option, longest) =
+    each(("--tag", "12 3-4".repeat(10)), ("--route", "LIS, " + "AMS-".repeat(13) + "OSL"))
+  with_desk(() => {
+    _ = bags("found skis")
+    result = run_command("{command} {option} '{longest} '")
+    expect result == CommandResult {
+      exit_code: 2,
+      stderr: "bags: {option}: takes at most 60 characters (see --help)\n",
+    }
+
+    expect bags("list") == "B1  found      skis\n"
+    _ = bags("{command} {option} '{longest}'")
+    expect bags("show {id}").contains(longest)
+  })
+}
+
+test "a case that was saved with a long tag and route works, and keeps each until it's amended"
+    with scenarios {
+  (tag, route) = ("123456".repeat(20), "OSL-".repeat(30))
+  with_desk(() => {
+    write_file(
+      "desk/found/B1",
+      `{"id": "B1", "description": "pram", "tag": "` + tag + `", "route": "` + route + `"}`,
+    )
+    _ = bags("claim pram --tag 123456")
+    expect bags("suggest").ends_with("C1   B1      75   45      0     30  pram\n")
+    for command in ["match B1 C1", "cancel B1 C1", "amend B1 --note shelf"] { _ = bags(command) }
+    expect suggested("") == ""
+    for command in ["match B1 C1 --anyway", "dispatch B1 C1", "handover B1 C1"] {
+      _ = bags(command)
+    }
+
+    expect bags("recover") == "2 cases in order, 0 problems\n"
+    expect bags("list").contains("{tag}  {route}")
+
+    (change, new_tag, new_route) =
+      each(("--tag 456", "456", route[..]), ("--route LIS", tag[..], "LIS"))
+    _ = bags("amend B1 {change}")
+    expect bags("show B1").contains("tag          {new_tag}\nroute        {new_route}\n")
+  })
+}
+
 test "a folder that isn't a desk is left alone" with scenarios {
   with_desk(() => {
     expect run_command("--desk other list") == CommandResult {
