@@ -695,6 +695,94 @@ test "suggestions are ranked by tag, route and description" with scenarios {
   })
 }
 
+// A desk as the program left it before it knew airlines, printed tags, plurals in es or a limit on
+// tags. Each row has a file's path, its tag and its description.
+const older_desk: List<(Text, Text, Text)> = [
+  ("claimed/C1", "KL123456", "black suitcase"),
+  ("claimed/C2", "XQ123456", "black suitcase"),
+  ("claimed/C3", "0074123456", "black suitcase"),
+  ("claimed/C4", "", "brown boxes with glasses, scratches and patches"),
+  ("claimed/C5", "KL123456", "boxes with scratches"),
+  ("found/B1", "987", "black suitcase"),
+  ("found/B2", "3456", "black suitcase"),
+  ("found/B3", "074", "black suitcase"),
+  ("found/B4", "0117123456", "black suitcase"),
+  ("found/B5", "2074123456", "black suitcase"),
+  ("found/B6", "", "black suitcase"),
+  ("found/B7", "0074 KL 123456", "black suitcase"),
+  ("found/B8", "", "brown box, glass, scratch, patch"),
+  ("rejected/B7+C5.d18795fa0a11ddb0.2830663e9d0ea780", "0074 KL 123456", "black suitcase"),
+  ("rejected/B8+C5.9bd28851966d8954.2830663e9d0ea780", "", "brown box, glass, scratch, patch"),
+  ("withdrawn/B9", "1234567890".repeat(7), "black suitcase"),
+]
+
+test "an older desk gets the new scores, and keeps its rejections and its long tag" with scenarios {
+  with_desk(() => {
+    for (path, tag, description) in older_desk {
+      id = (path.cut('/').1 else path)[..2]
+      write_file(
+        "desk/{path}",
+        "\{\"id\": \"{id}\", \"tag\": \"{tag}\", \"description\": \"{description}\"}",
+      )
+    }
+
+    expect bags("init") == ""
+    expect bags("suggest C1 --top 9") == """
+      for  try  score  tag  route  words  description
+      C1   B5      80   50      0     30  black suitcase
+      C1   B7      80   50      0     30  black suitcase
+      C1   B2      55   25      0     30  black suitcase
+      C1   B3      45   15      0     30  black suitcase
+      C1   B6      30    0      0     30  black suitcase
+      C1   B1       5  -25      0     30  black suitcase
+      C1   B4       5  -25      0     30  black suitcase
+
+      """
+    expect bags("suggest C2 --top 9") == """
+      for  try  score  tag  route  words  description
+      C2   B4      75   45      0     30  black suitcase
+      C2   B5      75   45      0     30  black suitcase
+      C2   B7      75   45      0     30  black suitcase
+      C2   B2      55   25      0     30  black suitcase
+      C2   B1      30    0      0     30  black suitcase
+      C2   B3      30    0      0     30  black suitcase
+      C2   B6      30    0      0     30  black suitcase
+
+      """
+    expect bags("suggest C3 --top 9") == """
+      for  try  score  tag  route  words  description
+      C3   B7      80   50      0     30  black suitcase
+      C3   B2      55   25      0     30  black suitcase
+      C3   B5      55   25      0     30  black suitcase
+      C3   B3      45   15      0     30  black suitcase
+      C3   B6      30    0      0     30  black suitcase
+      C3   B1       5  -25      0     30  black suitcase
+      C3   B4       5  -25      0     30  black suitcase
+
+      """
+    expect bags("suggest C4 --top 9") == """
+      for  try  score  tag  route  words  description
+      C4   B8      30    0      0     30  brown box, glass, scratch, patch
+
+      """
+
+    // B7 and B8 now score well for C5, but were rejected.
+    expect bags("suggest C5 --top 9") == """
+      for  try  score  tag  route  words  description
+      C5   B5      50   50      0      0  black suitcase
+      C5   B2      25   25      0      0  black suitcase
+      C5   B3      15   15      0      0  black suitcase
+
+      """
+
+    too_long = run_command("found 'black suitcase' --tag {"1".repeat(61)}")
+    expect too_long.exit_code == 2 and too_long.stdout == "" and too_long.stderr.contains("--tag")
+    expect bags("amend B9 --route 'LIS, AMS-OSL-AMS-OSL-AMS-OSL-AMS-OSL-AMS-OSL-AMS-OSL-AMS-OSL'")
+      == "B9 is amended\n"
+    expect bags("recover") == "14 cases in order, 0 problems\n"
+  })
+}
+
 // The first two columns of each suggestion.
 fn suggested(arguments: Str) -> Text {
   report = bags("suggest {arguments}")
