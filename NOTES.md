@@ -1,34 +1,25 @@
 # Notes
 
 ## Open questions about the spec
-- **Is a "cancellation" of a match or of a claim?** Both exist. `cancel` takes a pair apart, and
-  `withdraw` closes a waiting claim or bag.
-- **Does a cancelled match count as rejected?** Yes. Otherwise the wrong bag would at once be the
-  claim's best suggestion again.
-- **Which details have to change to bring a rejected pairing back?** The tag, the route or the words
-  of the description, on either side. A note, capitals, spacing and punctuation don't count. Details
-  that are changed back are rejected again. Joining or splitting a word does count, as from
-  `hard-shell` to `hardshell` or from `child's` to `childs`. Ignoring that too would take a second
-  kind of digest, with the saved ones still looked up.
-- **May a clerk match a rejected pair by hand?** Yes, with `--anyway`, since a rejection can be a
-  mistake and the spec only rules out suggesting it.
-- **"Exactly one stage after recovery" can't hold for an impossible pattern without a guess.** Those
-  cases are listed and left as they are, and no command changes them until a supervisor has.
-- **Should a repair that the disk refuses stop the whole desk?** It does. If the disk fills up in the
-  middle of a cancellation, even `list` exits with 3 until there's room to finish it. The alternative
-  is to hold that pair and carry on.
-- **Should a case that a person removes be noticed?** It isn't, unless another name mentions it, since
-  the folders are the only state. Nor is a rejection, or a case that's moved to the top of the desk,
-  where other names are ignored. The pairing is then suggested again, or the id may be used again.
-  Noticing a move would mean listing every other name there, and a removal would need a second record.
+- **Should another airline's printed tag conflict with `KL123456`?** `0117123456` does, but
+  `0117 SK 123456` earns 45. It has letters, so as written only its last six digits are compared, and
+  the better of its two scores counts.
+- **Should a torn piece of a printed tag be tried without its code?** Only a whole one is. So
+  `74 KL 1234` still conflicts with `0074123456`, though `741234` earns 45.
 
 ## Rules that must always hold
 1. No case ever vanishes. It's in at least one folder at every moment, even if the power fails.
 2. After recovery, each case is in exactly one stage, and a pair's two cases are in the same one.
 3. A bag is never paired with two claims, nor a claim with two bags.
-4. A pairing that I rejected isn't suggested again unless its details change.
+4. A pairing that I rejected isn't suggested again unless its details change, even after the
+   program is updated.
 5. A step that I was told is done stays done. One that was cut short is finished or undone, whole.
 6. Links that no interrupted step could have left are shown to a supervisor, and never guessed at.
+   Those cases are the exception to rule 2, and no command changes them until a supervisor has.
+7. A true scrap of a tag's ten digits never counts against that tag, whichever of the three ways it's
+   written.
+8. A desk that opened before the program was updated still opens, with no new problem for a
+   supervisor.
 
 ## Other rules
 - A new case takes the number after the highest that any name in the desk's folders mentions, even a
@@ -38,6 +29,12 @@
 - A case needs a description. Its tag, route and note are optional, and it can be amended in any stage.
 - A bag and a claim can be named in either order. `reject` is for two that are waiting, and `cancel`
   for two that are matched or dispatched.
+- `cancel` takes a pair apart, and counts as rejecting it. `withdraw` closes a waiting claim or bag.
+- A rejected pairing comes back when the tag, the route or the words of the description change, on
+  either side. A note, capitals, spacing and punctuation don't count. Joining or splitting a word
+  does, as from `hard-shell` to `hardshell` or from `child's` to `childs`. Details that are changed
+  back are rejected again.
+- A clerk may match a rejected pair by hand, with `--anyway`.
 - `handover` doesn't need a `dispatch` first, since an owner may collect at the desk.
 - Delivered and withdrawn cases never move again. A paired case has to be cancelled before it's
   withdrawn.
@@ -60,3 +57,8 @@
 - A supervisor who has the lock may move the desk aside and put another in its place. Commands that
   were waiting use the new one.
 - If one of the desk's folders is missing, nothing runs until `init` makes it again.
+- A repair that the disk refuses stops the whole desk. If the disk fills up in the middle of a
+  cancellation, even `list` exits with 3 until there's room to finish it.
+- A case that a person removes goes unnoticed, unless another name mentions it. So does a removed
+  rejection, or a case that's moved to the top of the desk, where other names are ignored. The pairing
+  is then suggested again, or the id may be used again.

@@ -128,6 +128,8 @@ rejection's link, and removing a name that looks like a killed save's draft.
   at the desk against a model.
 - All 4,096 patterns in memory. On the simulated disk, each pattern that a kill can leave is tried
   with a copy in place of a link and with a damaged file, and a pair's with one link more or less.
-- The scores, with scraps from both forms of a tag, and the order of suggestions.
+- The scores, with true and wrong scraps against each known airline's tags, all three ways to write a
+  tag, and the plurals of short words. The order of suggestions.
+- A desk that an older version wrote still opens, and keeps its rejections.
 - Size. With 15,000 bags and 15,000 claims waiting and 200,000 pairs delivered, a move took 0.4 s.
   Ranking every claim took 29 s, most of it with the desk unlocked. test/size.py runs a smaller desk.
