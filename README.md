@@ -47,8 +47,8 @@ stands for four unknown digits: `XQ123456` earns 45 against any ten digits that 
 no scrap of up to four digits conflicts with it. A scrap with a code, such as `KL12`, isn't looked up.
 
 Descriptions are taken to be English, with words set apart, so text without spaces is one word. A
-plural in s agrees with its singular, and so does one in es after ch, sh, ss or x. Other plurals,
-such as `knives` or `buses`, aren't known.
+plural in s agrees with a singular of three letters or more, and one in es agrees with its singular
+after ch, sh, ss or x. Other plurals, such as `knives` or `buses`, aren't known.
 
 A `--tag` or a `--route` takes up to 60 characters, as typed. A case that was saved with a longer one
 keeps it until it's amended, and `list` pads every row to it until then. Descriptions and notes
