@@ -1,11 +1,11 @@
 # Notes
 
 ## Open questions about the spec
-- **Should another airline's printed tag conflict with `KL123456`?** `0117123456` does, but
-  `0117 SK 123456` earns 45. It has letters, so as written only its last six digits are compared, and
-  the better of its two scores counts.
-- **Should a torn piece of a printed tag be tried without its code?** Only a whole one is. So
-  `74 KL 1234` still conflicts with `0074123456`, though `741234` earns 45.
+- **Should a date be able to send a bag to the sweep?** A date counts in the 35 that keeps a bag. So
+  a tagless bag that's found in January and typed with last year's number is at once a year old and
+  30 points further from its owner's claim, and `sweep` withdraws it. That's as the ticket has it.
+- **Should a description alone keep a bag?** It earns 30 at most. So a bag with no tag and no route
+  is swept at 90 days, even if an open claim describes it word for word. That's as the ticket has it.
 
 ## Rules that must always hold
 1. No case ever vanishes. It's in at least one folder at every moment, even if the power fails.
@@ -20,20 +20,32 @@
    written.
 8. A desk that opened before the program was updated still opens, with no new problem for a
    supervisor.
+9. A sweep never closes a claim, or a bag that's undated, under 90 days old, paired, or that may belong
+   to an open claim. That includes a claim that another clerk files before the bag is withdrawn.
+10. No date, however wrong, lowers the score of a bag whose tag earns 35 or more.
+11. A pairing that I rejected stays rejected when either case is given a date.
 
 ## Other rules
 - A new case takes the number after the highest that any name in the desk's folders mentions, even a
   stray one such as `B7.bak`, and `--id` can't take such an id either. Filing twice makes two cases,
   unless `--id` is given. Every other command is safe to repeat.
 - An id has one spelling: a capital B or C, and a number with no leading zero.
-- A case needs a description. Its tag, route and note are optional, and it can be amended in any stage.
+- A case needs a description. Its tag, route, date and note are optional, and it can be amended in any
+  stage.
+- A date is only compared with today when it's typed. One that's saved still reads if the clock is put
+  back, and a case isn't due on a day before its own date.
+- `--id` takes a filing for a repeat only if the date is the same too. So one with `--date today` is
+  refused if it's repeated on the next day.
+- An empty `--on` exits with 2. So does a command that needs today's date, if the machine doesn't
+  know its time zone. Other commands don't look at the zone.
+- `list` keeps the date's column when it's empty, as it does the tag's and the route's.
 - A bag and a claim can be named in either order. `reject` is for two that are waiting, and `cancel`
   for two that are matched or dispatched.
 - `cancel` takes a pair apart, and counts as rejecting it. `withdraw` closes a waiting claim or bag.
 - A rejected pairing comes back when the tag, the route or the words of the description change, on
-  either side. A note, capitals, spacing and punctuation don't count. Joining or splitting a word
-  does, as from `hard-shell` to `hardshell` or from `child's` to `childs`. Details that are changed
-  back are rejected again.
+  either side. A note, a date, capitals, spacing and punctuation don't count. Joining or splitting a
+  word does, as from `hard-shell` to `hardshell` or from `child's` to `childs`. Details that are
+  changed back are rejected again.
 - A clerk may match a rejected pair by hand, with `--anyway`.
 - `handover` doesn't need a `dispatch` first, since an owner may collect at the desk.
 - Delivered and withdrawn cases never move again. A paired case has to be cancelled before it's
@@ -48,7 +60,16 @@
 - A printed tag's code may be unreadable, as in `0074 ?? 123456`. Twelve digits aren't a printed tag.
 - Descriptions are compared by their words, with a few English synonyms. A final e after ch, sh, ss
   or x is ignored, since `axes` agrees with both `ax` and `axe`. So `luxe` agrees with `lux` too.
-- `list` and `suggest` leave out held cases, and warn on standard error that there are problems.
+- `list`, `suggest` and `due` leave out held cases, and warn on standard error that there are
+  problems. So `due` may mark a bag `dispose` whose claim is held, but `sweep` then refuses.
+- `--on` only changes the day that ages are counted to. Every claim that's open now can keep a bag,
+  even an undated one, or one that's dated after that day.
+- `undated` counts paired bags too, and also follows `nothing is due`.
+- `due` and `sweep` read every open case, and no closed one. So a damaged file in delivered or
+  withdrawn doesn't stop a sweep. Any other problem does, even if there's nothing to sweep.
+- A sweep keeps the desk locked from its first read to its last withdrawal, and other clerks wait.
+- A sweep that the disk stops still prints the bags that it finished. One that's killed prints none,
+  and the next run doesn't name them, but `list withdrawn` does.
 - A damaged file is noticed when a command reads it. `recover` reads them all. Its case isn't moved,
   amended or rejected. A file of over 64 MiB counts as damaged.
 - A cancelled pair that's part way back to waiting is held unless it's rejected with the details that

@@ -46,6 +46,10 @@ So against a tag that has no letters, `KL123456` is scored as `?074123456`. Any 
 stands for four unknown digits: `XQ123456` earns 45 against any ten digits that end in 123456, and
 no scrap of up to four digits conflicts with it. A scrap with a code, such as `KL12`, isn't looked up.
 
+Printed tags have two limits. Another airline's, such as `0117 SK 123456`, earns 45 against
+`KL123456`, though `0117123456` conflicts with it. And only a whole one is tried without its code, so
+the torn `74 KL 1234` conflicts with `0074123456`, though `741234` earns 45.
+
 Descriptions are taken to be English, with words set apart, so text without spaces is one word. A
 plural in s agrees with a singular of three letters or more, and one in es agrees with its singular
 after ch, sh, ss or x. Other plurals, such as `knives` or `buses`, aren't known.
