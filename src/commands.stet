@@ -2,6 +2,7 @@
 import cli
 import printf
 import unicode
+import ./dates { TypedDate }
 import ./desk { Desk, Refusal }
 import ./details { Description, Details, Line, Route, Tag }
 import ./links { Cases, Folder, Id, Link, Pair }
@@ -20,6 +21,7 @@ pub data NewCase {
   description: Description,  // colour, make, kind and marks
   tag: TypedTag = "",  // as much of the tag as is known, with ? for an unreadable character
   route: TypedRoute = "",  // the airports that are known, in order, such as LIS-AMS-OSL
+  date: TypedDate?,  // the day it was found or the passenger landed, as YYYY-MM-DD or today
   note: Line = "",  // a shelf, a name or a phone number, which isn't used for ranking
   id: Id?,  // file it under this id, so that running the command twice files it once
 }
@@ -35,6 +37,7 @@ pub fn file(edit desk: Desk, side: Side, new: NewCase) -> Text {
     route: new.route,
     description: new.description,
     note: new.note,
+    date: new.date?.date(),
   }
 
   is_repeat = desk.is_in_use(id) and desk.read(desk.find(id)) == details
@@ -44,12 +47,16 @@ pub fn file(edit desk: Desk, side: Side, new: NewCase) -> Text {
 
 pub data Changes {
   description: Description?,
-  tag: TypedTag?,  // an empty one clears it, as with the route and the note
+  tag: TypedTag?,  // an empty one clears it, as with the route, the date and the note
   route: TypedRoute?,
+  date: TypedDate?,  // YYYY-MM-DD or today
   note: Line?,
 }
-  where description is not none or tag is not none or route is not none or note is not none,
-    "give --description, --tag, --route or --note"
+  where description is not none
+      or tag is not none
+      or route is not none
+      or date is not none
+      or note is not none, "give --description, --tag, --route, --date or --note"
 
 pub Changes is cli.Cli
 
@@ -61,9 +68,14 @@ pub fn amend(desk: Desk, id: Id, changes: Changes) -> Text {
     route: changes.route else was.route,
     description: changes.description else was.description,
     note: changes.note else was.note,
+    date: if changes.date is some(typed) { typed.date() } else { was.date },
   })
 
   "{id} is amended\n"
+}
+
+fn date_text(case: Details) -> Text {
+  if case.date is some(date) { "{date}" } else { "" }
 }
 
 pub fn list(edit desk: Desk, folder: Folder?) -> Text {
@@ -74,6 +86,7 @@ pub fn list(edit desk: Desk, folder: Folder?) -> Text {
     row: List<Text> = [
       "{link.id}",
       link.standing(),
+      date_text(details),
       details.tag,
       details.route,
       details.description,
@@ -92,6 +105,7 @@ pub fn show(desk: Desk, id: Id) -> Text {
     ["stage", link.standing()],
     ["tag", details.tag],
     ["route", details.route],
+    ["date", date_text(details)],
     ["description", details.description],
     ["note", details.note],
   ]

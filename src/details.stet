@@ -1,5 +1,6 @@
 // What a case's file holds. Its stage and its partner are never in it, since the links say those.
 import json { Json }
+import time { Date }
 import unicode
 import ./links { Id }
 
@@ -23,6 +24,7 @@ pub data Details {
   route: Route = "",
   description: Description,
   note: Line = "",
+  date: Date? = none,  // the day that a bag was found, or that a claim's passenger landed
 }
 
 pub Details is Json { is_saved = true }

@@ -14,6 +14,8 @@ test "a file with a bad field is refused" {
     `"description": "a\u001b[2J"`,
     `"description": "bag", "tag": "12*"`,
     `"description": "bag", "route": "Oslo"`,
+    `"description": "bag", "date": "2026-02-30"`,
+    `"description": "bag", "date": "today"`,
     `"description": "bag", "colour": "red"`,
   )
   expect Details.decode("\{\"id\": \"B1\", {fields}}") fails json.Error { .. }

@@ -2,6 +2,7 @@
 import cli
 import io
 import system
+import zone { UnknownZone }
 import ./commands { Changes, NewCase }
 import ./desk { Desk, NotADesk, Refusal, Unreadable }
 import ./links { Folder, Id }
@@ -89,6 +90,7 @@ table Exit   | code: u8 {
   done       | 0
   refused    | 1
   no_desk    | 2
+  bad_day    | 2
   disk       | 3
   supervisor | 4
 }
@@ -122,13 +124,29 @@ fn carry_out(edit open: Desk, command: Command) -> Output {
 
 fn failure(exit: Exit, message: Str) -> Outcome { Outcome { exit, messages: [message] } }
 
+// The option that gives a day after today, if this command may not have one.
+fn option_in_future(command: Command) -> Str? {
+  (option, day) = match command {
+    :found(new) | :claim(new) => ("--date", new.date?.day)
+    :amend(_, changes) => ("--date", changes.date?.day)
+    else => return none
+  }
+
+  if (try day).is_after_today() { option } else { none }
+}
+
 fn run(path: Path, command: Command) -> Outcome {
+  if option_in_future(command) is some(option) {
+    return failure(:bad_day, "{option}: can't be a day after today")
+  }
+
   if command is :init { desk.create(path) }
   var open = Desk.open(path)
   var outcome = Outcome { output: carry_out(edit open, command) } catch e {
     match e {
       Refusal(refusal) => failure(:refused, refusal.reason)
       Unreadable(file) => failure(:refused, "{file}")
+      UnknownZone(unknown) => fail unknown
       io.Error(error) =>
         failure(:disk, "{error.unquoted()}. It may be done, or part done: run `bags recover`")
     }
@@ -157,6 +175,7 @@ fn main() -> u8 {
   outcome = run(options.desk?.path() else "desk", options.command) catch e {
     match e {
       NotADesk(missing) => failure(:no_desk, "{missing.path} is missing. `bags init` makes a desk")
+      UnknownZone(unknown) => failure(:bad_day, "can't tell today's date: {unknown}")
       io.Error(error) if error.reason is :not_folder => failure(:no_desk, error.unquoted())
       io.Error(error) => failure(:disk, error.unquoted())
     }

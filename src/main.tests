@@ -1,15 +1,22 @@
 // These tests run the real main on a simulated machine.
 import file_details
 import sim
+import time
 import server/scenarios {
   CommandResult, check_all_or_nothing, check_concurrent, main_host, run_command, write_file,
 }
 
 fn with_desk(scene: fn()) {
   scenarios.run(main, autostart: false, () => {
+    set_clock("2027-01-09T12:00:00Z")
     expect run_command("init") == CommandResult {}
     scene()
   })
+}
+
+fn set_clock(to: Str) {
+  moment = time.parse(to) else panic("{to} isn't a time")
+  scenarios.move_clock(moment - main_host().run_function(() => Clock.now()))
 }
 
 // Runs a command that has to succeed with no warning, and returns what it printed.
@@ -30,13 +37,13 @@ test "bags and claims are numbered, listed and shown" with scenarios {
     expect bags("found pram --id B9") == "B9\n"
     expect bags("found skis") == "B10\n"
     expect bags("list") == """
-      B1   found    12?456           black suitcase
-      B9   found                     pram
-      B10  found                     skis
-      C1   claimed          LIS-OSL  red rucksack
+      B1   found      12?456           black suitcase
+      B9   found                       pram
+      B10  found                       skis
+      C1   claimed            LIS-OSL  red rucksack
 
       """
-    expect bags("list claimed") == "C1  claimed    LIS-OSL  red rucksack\n"
+    expect bags("list claimed") == "C1  claimed      LIS-OSL  red rucksack\n"
     expect bags("list matched") == ""
     expect bags("show B1") == """
       case         B1
@@ -55,12 +62,12 @@ test "a chosen id files one case, and never replaces another" with scenarios {
     expect bags("found pram --id B9") == "B9\n"
     expect bags("found pram --id B9") == "B9\n"
     expect run_command("found skis --id B9") == refused("B9 is another case's id")
-    for other in ["--tag 456", "--route OSL", "--note shelf"] {
+    for other in ["--tag 456", "--route OSL", "--note shelf", "--date today"] {
       expect run_command("found pram --id B9 {other}") == refused("B9 is another case's id")
     }
 
     expect run_command("found skis --id C9") == refused("C9 isn't a bag's id")
-    expect bags("list") == "B9  found      pram\n"
+    expect bags("list") == "B9  found        pram\n"
 
     _ = bags("found cot --id B9223372036854775807")
     expect run_command("found skis") == refused("choose an id with --id")
@@ -83,7 +90,7 @@ test "a pasted tag or route is refused" with scenarios {
     _ = bags("found skis")
     result = run_command("{command} {option} {value}")
     expect result.exit_code == 2 and result.stdout == "" and result.stderr.contains(option)
-    expect bags("list") == "B1  found      skis\n"
+    expect bags("list") == "B1  found        skis\n"
   })
 }
 
@@ -99,7 +106,7 @@ test "a tag or a route may have 60 characters, counting its spaces and dashes" w
       stderr: "bags: {option}: takes at most 60 characters (see --help)\n",
     }
 
-    expect bags("list") == "B1  found      skis\n"
+    expect bags("list") == "B1  found        skis\n"
     _ = bags("{command} {option} '{longest}'")
     expect bags("show {id}").contains(longest)
   })
@@ -128,6 +135,105 @@ test "a case that was saved with a long tag and route works, and keeps each unti
       each(("--tag 456", "456", route[..]), ("--route LIS", tag[..], "LIS"))
     _ = bags("amend B1 {change}")
     expect bags("show B1").contains("tag          {new_tag}\nroute        {new_route}\n")
+  })
+}
+
+test "a date is saved, listed and shown, and stays until it's amended or cleared" with scenarios {
+  with_desk(() => {
+    _ = bags("found pram --tag 456 --route OSL --date 2026-12-20 --note 'shelf 4'")
+    _ = bags("found skis --date ''")
+    _ = bags("claim cot --date today")
+    expect read_link("found/B1").ends_with("  \"date\": \"2026-12-20\"\n}\n")
+    expect not read_link("found/B2").contains("date")
+    expect bags("list") == """
+      B1  found    2026-12-20  456  OSL  pram
+      B2  found                          skis
+      C1  claimed  2027-01-09            cot
+
+      """
+
+    _ = bags("amend B1 --note 'shelf 5'")
+    expect bags("show B1") == """
+      case         B1
+      stage        found
+      tag          456
+      route        OSL
+      date         2026-12-20
+      description  pram
+      note         shelf 5
+
+      """
+
+    for change in ["B1 --date ''", "B2 --date today", "C1 --date 2024-02-29"] {
+      _ = bags("amend {change}")
+    }
+
+    expect bags("list") == """
+      B1  found                456  OSL  pram
+      B2  found    2027-01-09            skis
+      C1  claimed  2024-02-29            cot
+
+      """
+  })
+}
+
+const not_days: List<Text> = [
+  "2026-02-30",
+  "2026-13-01",
+  "2026-1-5",
+  "26-12-20",
+  "20261220",
+  "+026-12-20",
+  "20/12/2026",
+  "2026-12-20T10:00",
+  " 2026-12-20",
+  " ",
+  "Today",
+  "yesterday",
+]
+
+test "a date that isn't one, or is after today, is refused before the desk is opened"
+    with scenarios {
+  command = each("found pram", "claim pram", "amend B1", "--desk nowhere found pram")
+  with_desk(() => {
+    _ = bags("found skis")
+    for date in not_days + ["2027-01-10", "9999-12-31"] {
+      result = run_command("{command} --date '{date}'")
+      expect result.exit_code == 2 and result.stdout == "" and result.stderr.contains("--date")
+    }
+
+    expect bags("list") == "B1  found        skis\n"
+  })
+}
+
+test "today is the machine's local date" with scenarios {
+  (setting, today, tomorrow) = each(
+    ("TZ=UTC", "2027-01-09", "2027-01-10"),
+    ("TZ=EAST-13", "2027-01-10", "2027-01-11"),
+    ("TZ=WEST+13", "2027-01-08", "2027-01-09"),
+  )
+  with_desk(() => {
+    for date in ["today", today] { _ = bags("{setting} found pram --date {date}") }
+    expect run_command("{setting} found pram --date {tomorrow}")
+      == CommandResult { exit_code: 2, stderr: "bags: --date: can't be a day after today\n" }
+    expect bags("list") == "B1  found  {today}      pram\nB2  found  {today}      pram\n"
+  })
+}
+
+test "an unknown time zone stops only a command that needs today's date" with scenarios {
+  with_desk(() => {
+    result = run_command("TZ=Nowhere/Town found pram --date {each("today", "2026-12-20")}")
+    expect result.exit_code == 2 and result.stderr.starts_with("bags: can't tell today's date: ")
+    expect bags("TZ=Nowhere/Town found pram") == "B1\n"
+  })
+}
+
+test "a saved date still reads after the clock is put back" with scenarios {
+  with_desk(() => {
+    _ = bags("found pram --date today")
+    set_clock("2026-06-01T12:00:00Z")
+    _ = bags("amend B1 --note shelf")
+    expect bags("list") == "B1  found  2027-01-09      pram\n"
   })
 }
 
@@ -258,7 +364,7 @@ test "an impossible pattern is listed and left alone, and other cases carry on" 
     expect run_command("reject B2 C2")
       == refused("C2 is held for a supervisor\nbags: {one_problem}")
     expect run_command("list")
-      == CommandResult { stdout: "B2  found      skis\n", stderr: "bags: {one_problem}\n" }
+      == CommandResult { stdout: "B2  found        skis\n", stderr: "bags: {one_problem}\n" }
     expect names() == before
   })
 }
@@ -797,9 +903,11 @@ test "a rejected pairing comes back only while its details differ" with scenario
     _ = bags("cancel B1 C1")
     for (change, expected) in [
       ("--note 'shelf 9'", ""),
+      ("--date 2027-01-02", ""),
       ("--description ' PRAM!'", ""),
       ("--tag 456", "C1 B1"),
       ("--tag ''", ""),
+      ("--date ''", ""),
       ("--route OSL", "C1 B1"),
       ("--route '' --description 'red pram'", "C1 B1"),
     ] {

@@ -1,3 +1,5 @@
+import time { Date }
+
 const bag = Details {
   id: Id { side: :bag, number: 1 },
   tag: "KL123456",
@@ -18,12 +20,13 @@ test "other names aren't rejections" {
 // The number comes from: printf 'KL123456\nLIS OSL\nblack case red strap' | sha256sum
 test "saved digests keep their meaning" { expect Version.of(bag).digest == 0xaf427bad7050b152 }
 
-test "retyping the same details, or a note, isn't a change" {
+test "retyping the same details, a note or a date isn't a change" {
   retyped = each(
     Details { ..bag, tag: "kl 123-456" },
     Details { ..bag, route: "lis, osl" },
     Details { ..bag, description: "Black case.  Red strap!" },
     Details { ..bag, note: "shelf 4" },
+    Details { ..bag, date: Date.of(2026, 12, 20) },
   )
   expect Version.of(retyped) == Version.of(bag)
 }
