@@ -121,7 +121,7 @@ test "a case that was saved with a long tag and route works, and keeps each unti
       `{"id": "B1", "description": "pram", "tag": "` + tag + `", "route": "` + route + `"}`,
     )
     _ = bags("claim pram --tag 123456")
-    expect bags("suggest").ends_with("C1   B1      75   45      0     30  pram\n")
+    expect bags("suggest").ends_with("C1   B1      75   45      0     30     0  pram\n")
     for command in ["match B1 C1", "cancel B1 C1", "amend B1 --note shelf"] { _ = bags(command) }
     expect suggested("") == ""
     for command in ["match B1 C1 --anyway", "dispatch B1 C1", "handover B1 C1"] {
@@ -779,10 +779,10 @@ test "suggestions are ranked by tag, route and description" with scenarios {
     _ = bags("claim 'black suitcase with a red strap' --tag KL123456 --route LIS-AMS-OSL")
     _ = bags("claim 'grey backpack'")
     expect bags("suggest") == """
-      for  try  score  tag  route  words  description
-      C1   B2      71   35      6     30  Black trolley, red strap
-      C1   B1      15  -25     20     20  black suitcase
-      C2   B3      30    0      0     30  gray rucksack
+      for  try  score  tag  route  words  date  description
+      C1   B2      71   35      6     30     0  Black trolley, red strap
+      C1   B1      15  -25     20     20     0  black suitcase
+      C2   B3      30    0      0     30     0  gray rucksack
 
       """
     expect suggested("--top 1") == "C1 B2, C2 B3"
@@ -834,50 +834,50 @@ test "an older desk gets the new scores, and keeps its rejections and its long t
 
     expect bags("init") == ""
     expect bags("suggest C1 --top 9") == """
-      for  try  score  tag  route  words  description
-      C1   B5      80   50      0     30  black suitcase
-      C1   B7      80   50      0     30  black suitcase
-      C1   B2      55   25      0     30  black suitcase
-      C1   B3      45   15      0     30  black suitcase
-      C1   B6      30    0      0     30  black suitcase
-      C1   B1       5  -25      0     30  black suitcase
-      C1   B4       5  -25      0     30  black suitcase
+      for  try  score  tag  route  words  date  description
+      C1   B5      80   50      0     30     0  black suitcase
+      C1   B7      80   50      0     30     0  black suitcase
+      C1   B2      55   25      0     30     0  black suitcase
+      C1   B3      45   15      0     30     0  black suitcase
+      C1   B6      30    0      0     30     0  black suitcase
+      C1   B1       5  -25      0     30     0  black suitcase
+      C1   B4       5  -25      0     30     0  black suitcase
 
       """
     expect bags("suggest C2 --top 9") == """
-      for  try  score  tag  route  words  description
-      C2   B4      75   45      0     30  black suitcase
-      C2   B5      75   45      0     30  black suitcase
-      C2   B7      75   45      0     30  black suitcase
-      C2   B2      55   25      0     30  black suitcase
-      C2   B1      30    0      0     30  black suitcase
-      C2   B3      30    0      0     30  black suitcase
-      C2   B6      30    0      0     30  black suitcase
+      for  try  score  tag  route  words  date  description
+      C2   B4      75   45      0     30     0  black suitcase
+      C2   B5      75   45      0     30     0  black suitcase
+      C2   B7      75   45      0     30     0  black suitcase
+      C2   B2      55   25      0     30     0  black suitcase
+      C2   B1      30    0      0     30     0  black suitcase
+      C2   B3      30    0      0     30     0  black suitcase
+      C2   B6      30    0      0     30     0  black suitcase
 
       """
     expect bags("suggest C3 --top 9") == """
-      for  try  score  tag  route  words  description
-      C3   B7      80   50      0     30  black suitcase
-      C3   B2      55   25      0     30  black suitcase
-      C3   B5      55   25      0     30  black suitcase
-      C3   B3      45   15      0     30  black suitcase
-      C3   B6      30    0      0     30  black suitcase
-      C3   B1       5  -25      0     30  black suitcase
-      C3   B4       5  -25      0     30  black suitcase
+      for  try  score  tag  route  words  date  description
+      C3   B7      80   50      0     30     0  black suitcase
+      C3   B2      55   25      0     30     0  black suitcase
+      C3   B5      55   25      0     30     0  black suitcase
+      C3   B3      45   15      0     30     0  black suitcase
+      C3   B6      30    0      0     30     0  black suitcase
+      C3   B1       5  -25      0     30     0  black suitcase
+      C3   B4       5  -25      0     30     0  black suitcase
 
       """
     expect bags("suggest C4 --top 9") == """
-      for  try  score  tag  route  words  description
-      C4   B8      30    0      0     30  brown box, glass, scratch, patch
+      for  try  score  tag  route  words  date  description
+      C4   B8      30    0      0     30     0  brown box, glass, scratch, patch
 
       """
 
     // B7 and B8 now score well for C5, but were rejected.
     expect bags("suggest C5 --top 9") == """
-      for  try  score  tag  route  words  description
-      C5   B5      50   50      0      0  black suitcase
-      C5   B2      25   25      0      0  black suitcase
-      C5   B3      15   15      0      0  black suitcase
+      for  try  score  tag  route  words  date  description
+      C5   B5      50   50      0      0     0  black suitcase
+      C5   B2      25   25      0      0     0  black suitcase
+      C5   B3      15   15      0      0     0  black suitcase
 
       """
 
@@ -886,6 +886,79 @@ test "an older desk gets the new scores, and keeps its rejections and its long t
     expect bags("amend B9 --route 'LIS, AMS-OSL-AMS-OSL-AMS-OSL-AMS-OSL-AMS-OSL-AMS-OSL-AMS-OSL'")
       == "B9 is amended\n"
     expect bags("recover") == "14 cases in order, 0 problems\n"
+  })
+}
+
+// Each row has a file's path, its tag, its route, its description and its date.
+const dated_desk: List<(Text, Text, Text, Text, Text)> = [
+  ("claimed/C1", "KL123456", "LIS-AMS-OSL", "black suitcase", "2026-12-20"),
+  ("claimed/C2", "SK654321", "", "green duffel", "2026-12-15"),
+  ("claimed/C3", "", "", "red pushchair", "2026-12-31"),
+  ("claimed/C4", "", "", "yellow skis", "2027-01-01"),
+  ("claimed/C7", "", "", "guitar", ""),
+  ("delivered/B14+C6", "", "", "brown chest", "2026-09-02"),
+  ("delivered/C6+B14", "", "", "brown chest", "2026-09-01"),
+  ("dispatched/B13+C5", "", "", "blue backpack", "2026-09-01"),
+  ("dispatched/C5+B13", "LH777888", "", "blue backpack", "2026-12-28"),
+  ("found/B1", "", "OSL", "black suitcase", "2026-12-18"),
+  ("found/B2", "", "OSL", "black suitcase", "2026-12-19"),
+  ("found/B3", "", "OSL", "black suitcase", "2026-12-22"),
+  ("found/B4", "", "OSL", "black suitcase", "2026-12-23"),
+  ("found/B5", "", "OSL", "black suitcase", "2027-01-04"),
+  ("found/B6", "", "OSL", "black suitcase", ""),
+  ("found/B7", "23456", "OSL", "black suitcase", "2026-10-01"),
+  ("found/B8", "", "OSL", "black suitcase", ""),
+  ("found/B9", "", "OSL", "black suitcase", "2026-10-07"),
+  ("found/B10", "", "", "silver box", "2026-10-08"),
+  ("found/B11", "LH777888", "", "blue backpack", "2026-09-01"),
+  ("found/B12", "SK654321", "", "green duffel", "2026-09-01"),
+]
+
+// B8 was rejected before it had a date, and B12 after.
+const dated_rejections: List<(Text, Text)> = [
+  ("found/B8", "rejected/B8+C1.3fc9b3b140bfdd93.fab3e2d5f91ff957"),
+  ("found/B12", "rejected/B12+C2.f103275cd35d216a.f103275cd35d216a"),
+]
+
+// Writes those files, with notes such as "shelf 7" and "ref 103", and then gives B8 a date.
+fn with_dated_desk(scene: fn()) {
+  with_desk(() => {
+    for (path, tag, route, description, date) in dated_desk {
+      id = (path.cut('/').1 else path).cut('+').0
+      note = if id[0] == 'B' { "shelf {id[1..]}" } else { "ref 10{id[1..]}" }
+      dated = if date == "" { "" } else { ", \"date\": \"{date}\"" }
+      fields = "\"id\": \"{id}\", \"tag\": \"{tag}\", \"route\": \"{route}\""
+      write_file(
+        "desk/{path}",
+        "\{{fields}, \"description\": \"{description}\", \"note\": \"{note}\"{dated}}",
+      )
+    }
+
+    main_host().run_function(() => {
+      top = io.Folder.open_to_edit("desk")
+      for (bag, name) in dated_rejections { file_details.make_hard_link_in(top, bag, name) }
+    })
+
+    expect bags("amend B8 --date 2026-12-21") == "B8 is amended\n"
+    scene()
+  })
+}
+
+test "dates count in a ranking, and don't bring a rejected pairing back" with scenarios {
+  with_dated_desk(() => {
+    expect bags("suggest C1 --top 9") == """
+      for  try  score  tag  route  words  date  description
+      C1   B7      71   35      6     30     0  black suitcase
+      C1   B2      36    0      6     30     0  black suitcase
+      C1   B3      36    0      6     30     0  black suitcase
+      C1   B6      36    0      6     30     0  black suitcase
+      C1   B4      34    0      6     30    -2  black suitcase
+      C1   B5      26    0      6     30   -10  black suitcase
+      C1   B1       6    0      6     30   -30  black suitcase
+      C1   B9       6    0      6     30   -30  black suitcase
+
+      """
+    expect bags("suggest B1").contains("B1   C1       6    0      6     30   -30  black suitcase\n")
   })
 }
 
@@ -927,7 +1000,7 @@ test "a new note leaves the other details, and so the rejection, as they were" w
       _ = bags("{command} --tag 456 --route OSL")
     }
 
-    expect bags("suggest").ends_with("C1   B1      65   15     20     30  stroller\n")
+    expect bags("suggest").ends_with("C1   B1      65   15     20     30     0  stroller\n")
     _ = bags("reject B1 C1")
     _ = bags("amend {each("B1", "C1")} --note 'shelf 9'")
     expect suggested("") == ""

@@ -68,12 +68,13 @@ pub fn Search.report(self) -> Text {
         "{score.tag}",
         "{score.route}",
         "{score.description}",
+        "{score.date}",
         other.description,
       ])
     }
   }
 
   if rows.is_empty() { return "no suggestions\n" }
-  rows.insert(0, ["for", "try", "score", "tag", "route", "words", "description"])
-  unicode.format_table(rows, [:left, :left, :right, :right, :right, :right, :left])
+  rows.insert(0, ["for", "try", "score", "tag", "route", "words", "date", "description"])
+  unicode.format_table(rows, [:left, :left, :right, :right, :right, :right, :right, :left])
 }

@@ -1,5 +1,7 @@
 // How alike a bag and a claim are, out of 100.
+import time { DayNumber }
 import ./details { Details }
+import ./patterns { Side }
 
 const route_points = 20
 const description_points = 30
@@ -50,6 +52,16 @@ table points_for_agreeing(characters: Size) -> Int {
   else  => 50
 }
 
+// A tag that earns this much outweighs any date, which may have been mistyped.
+const convincing_tag_points = 35
+
+// A bag may fly ahead of its owner, or follow a little later.
+fn points_for_delay(days_after_landing: Int) -> Int {
+  if days_after_landing <= -2 { return -30 }
+  if days_after_landing <= 2 { return 0 }
+  -min(2 * (days_after_landing - 2), 10)
+}
+
 // The "s" is what's left of an apostrophe, as in "child's".
 const filler_words: Set<Text> =
   Set.of(["a", "an", "and", "bag", "in", "of", "on", "s", "the", "with"])
@@ -80,7 +92,7 @@ fn stem(word: Str) -> Str {
 }
 
 // A case's details, ready to be compared with many others.
-pub type Clues { tag: Text, route: Set<Text>, words: Set<Text> }
+pub type Clues { tag: Text, route: Set<Text>, words: Set<Text>, side: Side, day: DayNumber? }
 
 pub fn Clues.of(case: Details) -> Clues {
   // With the legs as well as the airports, the same route scores above its return trip.
@@ -94,18 +106,34 @@ pub fn Clues.of(case: Details) -> Clues {
     if not filler_words.has(root) { words.add(usual_word(root)) }
   }
 
-  Clues { tag: details.tag_characters(case.tag), route, words }
+  Clues {
+    tag: details.tag_characters(case.tag),
+    route,
+    words,
+    side: case.id.side,
+    day: case.date?.day_number(),
+  }
 }
 
-pub data Score { tag: Int, route: Int, description: Int }
+pub data Score { tag: Int, route: Int, description: Int, date: Int }
 
-pub fn Score.total(self) -> Int { @tag + @route + @description }
+pub fn Score.total(self) -> Int { @tag + @route + @description + @date }
 
 pub fn score(one: Clues, other: Clues) -> Score {
+  tag = tag_points(one.tag, other.tag)
   Score {
-    tag: tag_points(one.tag, other.tag),
+    tag,
     route: overlap(one.route, other.route, route_points),
     description: overlap(one.words, other.words, description_points),
+    date: if tag >= convincing_tag_points { 0 } else { date_points(one, other) },
+  }
+}
+
+fn date_points(one: Clues, other: Clues) -> Int {
+  match (one.side, one.day, other.side, other.day) {
+    (:bag, some(found), :claim, some(landed)) | (:claim, some(landed), :bag, some(found)) =>
+      points_for_delay(found - landed)
+    else => 0
   }
 }
 

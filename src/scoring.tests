@@ -1,3 +1,4 @@
+import time { Date }
 import ./links { Id }
 
 fn clues(description: Str, route: Str = "") -> Clues {
@@ -155,7 +156,62 @@ test "an apostrophe doesn't make a word for two descriptions to share" {
 test "a score is the same from both sides, and at most 100" (one: Details, other: Details) {
   forward = score(Clues.of(one), Clues.of(other))
   expect forward == score(Clues.of(other), Clues.of(one))
-  expect -25 <= forward.total() <= 100
+  expect -25 <= forward.total() - forward.date <= 100
+  expect -30 <= forward.date <= 0
+}
+
+// Scores a bag against a claim for KL123456, from either side. An empty date is none.
+fn dated_score(tag: Str, found: Str, landed: Str) -> Score {
+  bag = Clues.of(Details {
+    id: Id { side: :bag, number: 1 },
+    tag,
+    description: "pram",
+    date: Date.parse(found),
+  })
+
+  claimed = Clues.of(Details {
+    id: Id { side: :claim, number: 1 },
+    tag: "KL123456",
+    description: "pram",
+    date: Date.parse(landed),
+  })
+
+  expect score(bag, claimed) == score(claimed, bag)
+  score(bag, claimed)
+}
+
+test "a bag that's found too early or late loses points" {
+  (found, points) = each(
+    ("0000-01-01", -30),
+    ("2026-12-28", -30),
+    ("2026-12-29", 0),
+    ("2026-12-30", 0),
+    ("2027-01-01", 0),
+    ("2027-01-02", -2),
+    ("2027-01-03", -4),
+    ("2027-01-05", -8),
+    ("2027-01-06", -10),
+    ("2027-01-07", -10),
+    ("9999-12-31", -10),
+  )
+  dated = dated_score("", found, "2026-12-30")
+  expect dated.date == points and dated.total() == 30 + points
+}
+
+test "a date doesn't count unless both cases have one" {
+  expect dated_score("", each("", "2020-01-01"), "").date == 0
+  expect dated_score("", "", "2026-12-30").date == 0
+}
+
+test "a date doesn't count against a tag that earns 35 or more" {
+  (found, points) = each(("2020-01-01", -30), ("2030-01-01", -10))
+  for (tag, earned) in [("23456", 35), ("123456", 45), ("0074123456", 50)] {
+    expect dated_score(tag, found, "2026-12-30").total() == earned + 30
+  }
+
+  for (tag, earned) in [("3456", 25), ("KL128456", 22), ("987", -25)] {
+    expect dated_score(tag, found, "2026-12-30").total() == earned + 30 + points
+  }
 }
 
 test "a scrap of a tag never counts against it" (serial: u32, from: u8, to: u8, smudged: u8) {
