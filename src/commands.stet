@@ -1,7 +1,9 @@
 // What each command does with an open desk. Most return the text to print.
 import cli
 import printf
+import time { Date }
 import unicode
+import ./agenda { Agenda }
 import ./dates { TypedDate }
 import ./desk { Desk, Refusal }
 import ./details { Description, Details, Line, Route, Tag }
@@ -150,6 +152,14 @@ pub fn suggest(edit desk: Desk, only: Id?, top: Top) -> Search {
 
   others = candidates(edit desk, if only?.side == :bag { :claimed } else { :found })
   Search { cases, others, rejected: desk.rejected, top }
+}
+
+pub fn due(edit desk: Desk, day: Date) -> Agenda {
+  links = desk.at_rest()
+    .filter(link => link.folder.stage.is_open())
+    .sorted_by(link => (Int(link.id.side), link.id.number))
+  cases = desk.read_each(links)
+  Agenda { day, cases, rejected: desk.rejected }
 }
 
 fn pair_of(one: Id, other: Id) -> Pair {

@@ -3,7 +3,9 @@ import cli
 import io
 import system
 import zone { UnknownZone }
+import ./agenda { Agenda }
 import ./commands { Changes, NewCase }
+import ./dates
 import ./desk { Desk, NotADesk, Refusal, Unreadable }
 import ./links { Folder, Id }
 import ./ranking { Search, Top }
@@ -74,6 +76,7 @@ type Command =
   | dispatch(bag: Id, claim: Id)  // hand a matched bag to the courier
   | handover(bag: Id, claim: Id)  // hand a matched or dispatched bag to its owner
   | withdraw(id: Id)  // close a bag or a claim that's still waiting
+  | due(OnDay)  // list the claims that are overdue, and the bags that may go
   | recover  // finish or undo interrupted steps, and list what needs a supervisor
 
 Command is cli.Cli { confirm as "match" }
@@ -86,6 +89,10 @@ data Confirm {
   anyway: Bool,  // match them even though the pairing was rejected
 }
 
+data OnDay {
+  on: dates.Day = :today,  // the day to count ages to, as YYYY-MM-DD or today
+}
+
 table Exit   | code: u8 {
   done       | 0
   refused    | 1
@@ -95,7 +102,7 @@ table Exit   | code: u8 {
   supervisor | 4
 }
 
-type Output = text(Text) | search(Search)
+type Output = text(Text) | search(Search) | agenda(Agenda)
 
 // What a run has to say. It's ranked and printed once the desk is unlocked, so that neither a long
 // search nor a pager holds up the other clerks.
@@ -104,6 +111,7 @@ data Outcome { exit: Exit = :done, output: Output = :text(""), messages: List<Te
 fn carry_out(edit open: Desk, command: Command) -> Output {
   text = match command {
     :suggest(id, options) => return :search(commands.suggest(edit open, id, options.top))
+    :due(options) => return :agenda(commands.due(edit open, options.on.date()))
     :init => ""
     :found(new) => commands.file(edit open, :bag, new)
     :claim(new) => commands.file(edit open, :claim, new)
@@ -185,6 +193,7 @@ fn main() -> u8 {
   output = match outcome.output {
     :text(text) => text
     :search(search) => search.report()
+    :agenda(agenda) => agenda.report()
   }
 
   io.with_stdout(add => add(output)) catch e { return report(:disk, "output was lost: {e}") }

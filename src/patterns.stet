@@ -18,6 +18,8 @@ pub type Side = bag | claim
 // back to `waiting`, its links would look the same as those of a match.
 pub type Stage = waiting | matched | dispatched | delivered | cancelling | withdrawn
 
+pub fn Stage.is_open(self) -> Bool { self is :waiting | :matched | :dispatched }
+
 pub table Move | from: Stage | to: Stage   | title: Str {
   confirm      | :waiting    | :matched    | "match"
   dispatch     | :matched    | :dispatched | "handover to the courier"

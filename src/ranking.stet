@@ -6,7 +6,7 @@ import ./scoring { Clues, Score }
 
 pub type Top = Int where it >= 1
 
-pub type Candidate { pub readonly version: Version, clues: Clues, description: Text }
+pub type Candidate { pub readonly version: Version, pub readonly clues: Clues, description: Text }
 
 pub fn Candidate.of(case: Details) -> Candidate {
   claim result.version == Version.of(case)
