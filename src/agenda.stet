@@ -78,6 +78,11 @@ fn Agenda.tasks(self) -> List<Task> {
   tasks
 }
 
+// The bags that a sweep withdraws, in the order of the cases.
+pub fn Agenda.disposable(self) -> List<Id> {
+  @tasks().filter(task => task.action is :dispose).map(task => task.id)
+}
+
 pub fn Agenda.report(self) -> Text {
   var rows = List<List<Text>>()
   for task in @tasks().sorted_by(task => -task.days) {

@@ -227,6 +227,20 @@ pub fn withdraw(edit desk: Desk, id: Id) -> Text {
   "{id} is withdrawn\n"
 }
 
+// The desk stays locked throughout, so no claim is filed between judging a bag and withdrawing it.
+pub fn sweep(edit desk: Desk, day: Date) -> Text {
+  judged = due(edit desk, day)
+
+  // A claim that's held, damaged or under a stray name may be an owner's.
+  if not desk.problems.is_empty() {
+    fail Refusal { reason: "nothing is swept until a supervisor has put the desk in order" }
+  }
+
+  var done = ""
+  for id in judged.disposable() { done.add(withdraw(edit desk, id)) }
+  if done.is_empty() { "nothing to sweep\n" } else { done }
+}
+
 // Opening the desk has already recovered it. This also reads every case, and lists the problems.
 pub fn recover(edit desk: Desk) -> Text {
   cases = desk.read_each(desk.at_rest())

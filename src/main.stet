@@ -77,6 +77,7 @@ type Command =
   | handover(bag: Id, claim: Id)  // hand a matched or dispatched bag to its owner
   | withdraw(id: Id)  // close a bag or a claim that's still waiting
   | due(OnDay)  // list the claims that are overdue, and the bags that may go
+  | sweep(OnDay)  // withdraw the bags that `due` marks dispose
   | recover  // finish or undo interrupted steps, and list what needs a supervisor
 
 Command is cli.Cli { confirm as "match" }
@@ -124,6 +125,7 @@ fn carry_out(edit open: Desk, command: Command) -> Output {
     :dispatch(one, other) => commands.hand_over(edit open, one, other, :dispatched)
     :handover(one, other) => commands.hand_over(edit open, one, other, :delivered)
     :withdraw(id) => commands.withdraw(edit open, id)
+    :sweep(options) => commands.sweep(edit open, options.on.date())
     :recover => commands.recover(edit open)
   }
 
@@ -137,6 +139,7 @@ fn option_in_future(command: Command) -> Str? {
   (option, day) = match command {
     :found(new) | :claim(new) => ("--date", new.date?.day)
     :amend(_, changes) => ("--date", changes.date?.day)
+    :sweep(options) => ("--on", some(options.on))
     else => return none
   }
 
