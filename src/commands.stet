@@ -228,7 +228,8 @@ pub fn withdraw(edit desk: Desk, id: Id) -> Text {
 }
 
 // The desk stays locked throughout, so no claim is filed between judging a bag and withdrawing it.
-pub fn sweep(edit desk: Desk, day: Date) -> Text {
+// `done` gets a line for each bag as it goes, since a later run won't name that bag again.
+pub fn sweep(edit desk: Desk, day: Date, edit done: Text) -> Text {
   judged = due(edit desk, day)
 
   // A claim that's held, damaged or under a stray name may be an owner's.
@@ -236,7 +237,6 @@ pub fn sweep(edit desk: Desk, day: Date) -> Text {
     fail Refusal { reason: "nothing is swept until a supervisor has put the desk in order" }
   }
 
-  var done = ""
   for id in judged.disposable() { done.add(withdraw(edit desk, id)) }
   if done.is_empty() { "nothing to sweep\n" } else { done }
 }

@@ -109,7 +109,8 @@ type Output = text(Text) | search(Search) | agenda(Agenda)
 // search nor a pager holds up the other clerks.
 data Outcome { exit: Exit = :done, output: Output = :text(""), messages: List<Text> = [] }
 
-fn carry_out(edit open: Desk, command: Command) -> Output {
+// A command that fails part way leaves what it has to print in `done`.
+fn carry_out(edit open: Desk, command: Command, edit done: Text) -> Output {
   text = match command {
     :suggest(id, options) => return :search(commands.suggest(edit open, id, options.top))
     :due(options) => return :agenda(commands.due(edit open, options.on.date()))
@@ -125,7 +126,7 @@ fn carry_out(edit open: Desk, command: Command) -> Output {
     :dispatch(one, other) => commands.hand_over(edit open, one, other, :dispatched)
     :handover(one, other) => commands.hand_over(edit open, one, other, :delivered)
     :withdraw(id) => commands.withdraw(edit open, id)
-    :sweep(options) => commands.sweep(edit open, options.on.date())
+    :sweep(options) => commands.sweep(edit open, options.on.date(), edit done)
     :recover => commands.recover(edit open)
   }
 
@@ -152,15 +153,17 @@ fn run(path: Path, command: Command) -> Outcome {
   }
 
   if command is :init { desk.create(path) }
-  var open = Desk.open(path)
-  var outcome = Outcome { output: carry_out(edit open, command) } catch e {
-    match e {
+  var open = Desk.open(path), done = ""
+  var outcome = Outcome { output: carry_out(edit open, command, edit done) } catch e {
+    stopped = match e {
       Refusal(refusal) => failure(:refused, refusal.reason)
       Unreadable(file) => failure(:refused, "{file}")
       UnknownZone(unknown) => fail unknown
       io.Error(error) =>
         failure(:disk, "{error.unquoted()}. It may be done, or part done: run `bags recover`")
     }
+
+    Outcome { ..stopped, output: :text(done) }
   }
 
   if command is :recover {

@@ -1171,6 +1171,79 @@ test "a sweep judges the cases as recovery leaves them" with scenarios {
   })
 }
 
+// B1 and B3 may go, and C1 keeps B2.
+fn stock_shelf() {
+  for bag in ["pram --tag 111111", "skis --tag 222222", "cot --tag 333333"] {
+    _ = bags("found {bag} --date 2026-01-09")
+  }
+
+  _ = bags("claim skis --tag 222222")
+}
+
+const swept_shelf = "claimed/C1 found/B2 withdrawn/B1 withdrawn/B3"
+
+test "after a kill, a power cut or a disk fault, the next sweep finishes the job" with scenarios {
+  set_time_limit(300s)
+  with_desk(() => {
+    stock_shelf()
+    first = simulate(() => run_command("sweep"))
+    scenarios.power_loss()
+    expect bags("recover").ends_with("4 cases in order, 0 problems\n")
+    left = match names() {
+      "claimed/C1 found/B1 found/B2 found/B3" => "B1 is withdrawn\nB3 is withdrawn\n"
+      "claimed/C1 found/B2 found/B3 withdrawn/B1" => "B3 is withdrawn\n"
+      else => "nothing to sweep\n"
+    }
+
+    // What the first one said was done has stayed done.
+    for line in first.stdout.lines() { expect not left.contains(line) }
+    if first.exit_code == 0 { expect names() == swept_shelf }
+    expect bags("sweep") == left
+    expect names() == swept_shelf
+  })
+}
+
+test "a sweep that the disk stops prints the bags that it had finished" with scenarios {
+  with_desk(() => {
+    stock_shelf()
+    main_host().edit_disk(disk => { disk.denied = ["desk/withdrawn/B3"] })
+    result = run_command("sweep")
+    expect result.exit_code == 3 and result.stdout == "B1 is withdrawn\n"
+  })
+}
+
+test "a sweep and another clerk act as if one went after the other" with scenarios {
+  set_time_limit(600s)
+  other = each("claim cot --tag 333333", "match B3 C1", "amend B3 --date today", "sweep")
+  with_desk(() => {
+    stock_shelf()
+    check_concurrent("sweep", other, reads: ["list", "recover"])
+  })
+}
+
+// The last test would pass a sweep that let a claim be filed, and then withdrew its bag anyway.
+test "a claim that's filed before its bag is withdrawn saves that bag" with scenarios {
+  set_time_limit(300s)
+  last_operation = 200
+  operation = each(1..=last_operation)
+  with_desk(() => {
+    stock_shelf()
+    (result, was_waiting) = sim.pause_at_file_operation(
+      operation,
+      5s,
+      () => run_command("sweep"),
+      _ => {
+        _ = bags("claim cot --tag 333333")
+        names().contains("found/B3")
+      },
+    )
+
+    if operation == last_operation { expect was_waiting is none }  // So no operation was left out.
+    expect result.exit_code == 0
+    expect names().contains("found/B3") == (was_waiting == true)
+  })
+}
+
 // The first two columns of each suggestion.
 fn suggested(arguments: Str) -> Text {
   report = bags("suggest {arguments}")

@@ -114,6 +114,10 @@ check 3 handover B1 C1
 for command in "found cot" "claim cot" "match B3 C3"; do bags $command > /dev/null; done
 check 3 handover B3 C3
 
+# A sweep withdraws one bag at a time, so with one to go it's done whole or not at all.
+bags found sled --date 2020-01-01 > /dev/null
+check 1 sweep
+
 status=0
 for pid in $checks; do wait "$pid" || status=1; done
 exit $status
