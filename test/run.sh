@@ -44,3 +44,10 @@ rm desk/found/B2
 quotes=$(head -c 131000 /dev/zero | tr '\0' '"')
 same "$(bags found "a$quotes" --note "$quotes")" B2
 same "$(bags recover)" "4 cases in order, 0 problems"
+
+# Today is the day that `date` gives in the same zone. These two are never on the same day.
+for zone in EAST-14 WEST+12; do
+  earlier=$(TZ=$zone date +%F)
+  TZ=$zone "$PROGRAM" amend C2 --date today > /dev/null
+  grep -q -e "\"$earlier\"" -e "\"$(TZ=$zone date +%F)\"" desk/claimed/C2
+done

@@ -31,8 +31,8 @@ for n, serial in enumerate(random.sample(range(10**6), WAITING + DELIVERED), 1):
     paths = (f"found/{bag}", f"claimed/{claim}")
     if n > WAITING:
         paths = (f"delivered/{bag}+{claim}", f"delivered/{claim}+{bag}")
-    write(paths[0], bag, tag=tag[5:], route=route[4:], description=description)
-    write(paths[1], claim, tag=tag, route=route, description=description)
+    write(paths[0], bag, tag=tag[5:], route=route[4:], description=description, date="2020-01-01")
+    write(paths[1], claim, tag=tag, route=route, description=description, date="2020-01-01")
 
 # The last five digits, the last leg and the description put each claim's own bag first.
 best = [line.split()[:2] for line in bags("suggest", "--top", "1")[1:]]
@@ -45,3 +45,15 @@ for command in ["suggest C1", "show B1", "amend B1 --note shelf", "reject B1 C2"
                 "match B3 C3", "cancel B3 C3", "match B1 C1", "dispatch B1 C1", "handover B1 C1"]:
     bags(*command.split())
 assert bags("recover") == [f"{total + 1:,} cases in order, 0 problems"]
+
+# Each bag is years old, and is kept for its own claim. But C2 was withdrawn, and C3 rejected.
+bags("amend", "B2", "--date", "today")
+due = [line.split() for line in bags("due")]
+kept = [row[0] for row in due if row[2:3] == ["check"]]
+assert kept == [f"B{n}" for n in range(4, WAITING + 1)] and due[-1] == ["undated:", "1"]
+
+# As many again have no owner.
+unclaimed = [f"B{n}" for n in range(total + 1, total + WAITING + 1)]
+for bag in unclaimed:
+    write(f"found/{bag}", bag, description="umbrella", date="2020-01-01")
+assert bags("sweep") == [f"{bag} is withdrawn" for bag in ["B3", *unclaimed]]
