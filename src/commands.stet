@@ -63,6 +63,13 @@ pub data Changes {
 pub Changes is cli.Cli
 
 pub fn amend(desk: Desk, id: Id, changes: Changes) -> Text {
+  // A new date or note leaves all else alone. Neither is part of a pairing, so rejections stand.
+  claim before Desk.amend(_, new) {
+    if changes.tag is none and changes.route is none and changes.description is none {
+      any Desk.read(_, _) returned was { new == Details { ..was, date: new.date, note: new.note } }
+    }
+  }
+
   was = desk.read(desk.find(id))
   desk.amend(Details {
     id,

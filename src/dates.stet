@@ -8,6 +8,11 @@ const not_a_day = "has to be a date such as 2026-12-20, or today"
 // The machine's local date.
 fn today() -> Date { zone.local(system.time_zone()).to_local(Clock.now()).date }
 
+// The clock has been read, and it was this day or a later one.
+pub spec fn is_by_today(date: Date) -> Bool {
+  any today() returned now { date <= now }
+}
+
 pub type Day = today | on(Date)
 
 pub Day is Shown {

@@ -54,6 +54,18 @@ claim before Desk.amend(_, new) {
   }
 }
 
+// No date after today is saved, unless that case already had it.
+claim before Desk.file(_, new) {
+  if new.date is some(date) { dates.is_by_today(date) }
+}
+
+claim before Desk.amend(_, new) {
+  if new.date is some(date) {
+    dates.is_by_today(date)
+      or any Desk.read(_, _) returned was { was.id == new.id and was.date == date }
+  }
+}
+
 // Tracks found bags and passengers' claims, as files in folders that are named for their stages.
 data Options {
   desk: cli.File?,  // the desk's folder, if it isn't ./desk

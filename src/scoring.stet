@@ -1,5 +1,5 @@
 // How alike a bag and a claim are, out of 100.
-import time { DayNumber }
+import time { Date, DayNumber }
 import ./details { Details }
 import ./patterns { Side }
 
@@ -126,6 +126,20 @@ pub fn score(one: Clues, other: Clues) -> Score {
     route: overlap(one.route, other.route, route_points),
     description: overlap(one.words, other.words, description_points),
     date: if tag >= convincing_tag_points { 0 } else { date_points(one, other) },
+  }
+}
+
+pub proof fn no_date_lowers_a_convincing_tag(
+  one: Details,
+  other: Details,
+  one_date: Date?,
+  other_date: Date?,
+) {
+  claim if score(Clues.of(one), Clues.of(other)).tag >= 35 {
+    score(
+      Clues.of(Details { ..one, date: one_date }),
+      Clues.of(Details { ..other, date: other_date }),
+    ).total() == score(Clues.of(one), Clues.of(other)).total()
   }
 }
 
