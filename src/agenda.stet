@@ -30,8 +30,17 @@ fn claim_action(days: Int, is_waiting: Bool) -> Action? {
   if is_waiting { :trace } else { :deliver }
 }
 
+spec fn may_belong(bag: Candidate, other: Candidate, rejected: Set<Pairing>) -> Bool {
+  scoring.score(bag.clues, other.clues).total() >= 35
+    and not rejected.has(Pairing.of(bag.version, other.version))
+}
+
 // The best of the claims that this bag may belong to. A tie goes to the earlier one.
 fn likely_owner(bag: Candidate, claims: [Candidate], rejected: Set<Pairing>) -> Id? {
+  claim if result is none {
+    every other in claims { not may_belong(bag, other, rejected) }
+  }
+
   var owner: Id? = none, best = score_to_keep - 1
   for other in claims {
     total = scoring.score(bag.clues, other.clues).total()
@@ -53,8 +62,27 @@ pub data Agenda {
 
 data Task { id: Id, days: Int, action: Action, note: Text }
 
+// A waiting bag of 90 days or more, which may belong to none of the claims.
+pub spec fn Agenda.may_go(self, link: Link, bag: Details) -> Bool {
+  bag.id.side is :bag
+    and link.folder.stage is :waiting
+    and bag.date is some(found)
+    and @day.day_number() - found.day_number() >= 90
+    and every other in @cases {
+      if other.1.id.side is :claim {
+        not may_belong(Candidate.of(bag), Candidate.of(other.1), @rejected)
+      }
+    }
+}
+
 // In the order of the cases.
 fn Agenda.tasks(self) -> List<Task> {
+  claim every task in result {
+    if task.action is :dispose {
+      any case in @cases { case.1.id == task.id and @may_go(case.0, case.1) }
+    }
+  }
+
   claims =
     @cases.filter(((_, case)) => case.id.side is :claim).map(((_, case)) => Candidate.of(case))
 
@@ -80,6 +108,10 @@ fn Agenda.tasks(self) -> List<Task> {
 
 // The bags that a sweep withdraws, in the order of the cases.
 pub fn Agenda.disposable(self) -> List<Id> {
+  claim every id in result {
+    any case in @cases { case.1.id == id and @may_go(case.0, case.1) }
+  }
+
   @tasks().filter(task => task.action is :dispose).map(task => task.id)
 }
 

@@ -5,7 +5,7 @@ import time { Date }
 import unicode
 import ./agenda { Agenda }
 import ./dates { TypedDate }
-import ./desk { Desk, Refusal }
+import ./desk { Desk, Refusal, was_read }
 import ./details { Description, Details, Line, Route, Tag }
 import ./links { Cases, Folder, Id, Link, Pair }
 import ./pairings { Version }
@@ -161,7 +161,21 @@ pub fn suggest(edit desk: Desk, only: Id?, top: Top) -> Search {
   Search { cases, others, rejected: desk.rejected, top }
 }
 
+// The agenda has every open case on the desk, as it was read from its file, and no other.
+spec fn is_whole_desk(judged: Agenda, desk: Desk) -> Bool {
+  identical(judged.rejected, desk.rejected)
+    and (every link in desk.links {
+      if link.folder.stage is :waiting | :matched | :dispatched {
+        any case in judged.cases { case.0 == link }
+      }
+    })
+    and every case in judged.cases { desk.links.has(case.0) and was_read(case.0, case.1) }
+}
+
 pub fn due(edit desk: Desk, day: Date) -> Agenda {
+  claim if succeeds { result.day == day }
+  claim if succeeds and desk.problems.is_empty() { is_whole_desk(result, old desk) }
+
   links = desk.at_rest()
     .filter(link => link.folder.stage.is_open())
     .sorted_by(link => (Int(link.id.side), link.id.number))
@@ -237,6 +251,16 @@ pub fn withdraw(edit desk: Desk, id: Id) -> Text {
 // The desk stays locked throughout, so no claim is filed between judging a bag and withdrawing it.
 // `done` gets a line for each bag as it goes, since a later run won't name that bag again.
 pub fn sweep(edit desk: Desk, day: Date, edit done: Text) -> Text {
+  claim never uses files except [files.read, Desk.advance]
+  claim before Desk.advance(open, _, _) { open.problems.is_empty() }
+  claim before Desk.advance(_, cases, move) {
+    move is :withdraw and any due(_, _) returned judged {
+      judged.day == day and is_whole_desk(judged, old desk) and any case in judged.cases {
+        cases == :single(case.1.id) and judged.may_go(case.0, case.1)
+      }
+    }
+  }
+
   judged = due(edit desk, day)
 
   // A claim that's held, damaged or under a stray name may be an owner's.

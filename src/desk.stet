@@ -43,6 +43,9 @@ pub type Desk {
   pub readonly problems: List<Problem> = [],
   pub readonly repairs: List<Text> = [],  // what recovery finished or undid
 }
+  // No case is held without a problem to show for it.
+  claim if @problems.is_empty() { @held.is_empty() and @stray_ids.is_empty() }
+
   // No rejection is ever forgotten.
   claim every method {
     every pairing in old @rejected { @rejected.has(pairing) }
@@ -123,11 +126,25 @@ pub fn Desk.read(self, link: Link) -> Details {
   found
 }
 
+pub spec fn was_read(link: Link, case: Details) -> Bool {
+  case.id == link.id and Desk.read(_, link) returned case
+}
+
 // Reads each of these cases that can be read, and holds the others.
 pub fn Desk.read_each(edit self, links: [Link]) -> List<(Link, Details)> {
   claim if succeeds {
     every case in result {
       any Desk.read(_, _) returned details { details == case.1 }
+    }
+  }
+
+  claim if succeeds {
+    every case in result { links.has(case.0) and was_read(case.0, case.1) }
+  }
+
+  claim if succeeds and @problems.is_empty() {
+    (old @problems).is_empty() and every link in links {
+      any case in result { case.0 == link }
     }
   }
 

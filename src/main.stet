@@ -66,6 +66,9 @@ claim before Desk.amend(_, new) {
   }
 }
 
+// Withdrawal is final, so no sweep counts ages to a day that hasn't come.
+claim before commands.sweep(_, day, _) { dates.is_by_today(day) }
+
 // Tracks found bags and passengers' claims, as files in folders that are named for their stages.
 data Options {
   desk: cli.File?,  // the desk's folder, if it isn't ./desk
