@@ -7,16 +7,16 @@ hard links in a fixed order, so after a kill or a power cut the leftover links s
 Build it with `stet release -o out/bags`, and put out/ on your PATH.
 
     $ bags init
-    $ bags found 'Black trolley, red strap' --tag '12?456' --route OSL --note 'shelf 4'
+    $ bags found 'Black trolley, red strap' --tag '12?456' --route OSL --date today --note 'shelf 4'
     B1
-    $ bags found 'black suitcase' --route LIS-AMS-OSL
+    $ bags found 'black suitcase' --route LIS-AMS-OSL --date 2026-09-01
     B2
     $ bags claim 'black suitcase with a red strap' --tag KL123456 --route LIS-AMS-OSL --note 'Ana Sousa'
     C1
     $ bags suggest
-    for  try  score  tag  route  words  description
-    C1   B1      71   35      6     30  Black trolley, red strap
-    C1   B2      40    0     20     20  black suitcase
+    for  try  score  tag  route  words  date  description
+    C1   B1      71   35      6     30     0  Black trolley, red strap
+    C1   B2      40    0     20     20     0  black suitcase
     $ bags reject B2 C1
     B2 and C1 won't be suggested again unless their details change
     $ bags match B1 C1
@@ -25,6 +25,11 @@ Build it with `stet release -o out/bags`, and put out/ on your PATH.
     B1 and C1 are dispatched
     $ bags handover B1 C1
     B1 and C1 are delivered
+    $ bags due --on 2027-01-05
+    case  days  action   note
+    B2     126  dispose
+    $ bags sweep
+    B2 is withdrawn
     $ bags recover
     3 cases in order, 0 problems
 
@@ -58,8 +63,36 @@ A `--tag` or a `--route` takes up to 60 characters, as typed. A case that was sa
 keeps it until it's amended, and `list` pads every row to it until then. Descriptions and notes
 have no such limit.
 
-The exit code is 1 if the desk refuses, 2 for a bad command line or no desk, 3 if the disk fails,
-and 4 if `recover` lists something for a supervisor.
+The exit code is 1 if the desk refuses, 2 for a bad command line, an unknown time zone or no desk,
+3 if the disk fails, and 4 if `recover` lists something for a supervisor.
+
+## Dates
+
+`found`, `claim` and `amend` take `--date`: the day that a bag was found, or that the passenger
+landed. It's `YYYY-MM-DD` or `today`, the machine's local date, and can't be after today. An empty one
+clears it. A date never brings a rejected pairing back. An older version of this program takes a file
+with a date for a damaged one, so update every clerk's copy together.
+
+A bag that was found two or more days before the landing loses 30 points. From the day before to two
+days after it loses none, and each further day costs 2, up to 10. Dates don't count if either case
+has none, or if the tag earns 35 or more.
+
+`bags due` lists what needs doing today, or on any day that `--on` gives, oldest first. A case is open
+while it's waiting, matched or dispatched. A last line counts the open cases that have no date.
+
+| Action | For |
+|-|-|
+| `compensate` | an open claim of 21 days or more |
+| `trace`, `deliver` | a younger claim of 5 days or more that's waiting, or that's paired |
+| `check C3` | a waiting bag of 90 days or more that may belong to an open claim. C3 is the best one |
+| `dispose` | any other waiting bag of 90 days or more |
+
+A bag may belong to a claim that scores 35 or more with it, unless that pairing is rejected. That
+includes a claim that's paired with another bag. A description alone earns at most 30.
+
+`bags sweep` withdraws the bags that `due` marks `dispose`. That's final, so its `--on` can't be after
+today, and it withdraws nothing if it meets a problem for a supervisor. If it's cut short, run it
+again. Other clerks wait while it runs.
 
 ## The folders
 
@@ -104,7 +137,10 @@ order. None of them models a kill, a power cut or a second clerk.
 | When `reject` succeeds, it has rejected the two cases that it was given, and its only link is that rejection | That both cases are waiting |
 | Filing and amending save nothing but the details that they're given, under that case's name | That they do save, how details are written, and which ones `amend` keeps |
 | No tag or route of over 60 characters is saved, unless it was read from that same case's file | That a longer one exits with 2, that 60 are accepted, and that a case which has a longer one still works |
-| Every rejection in the folder when the desk is opened reaches the ranking, along with the details that were read from each case's file. It leaves those pairings out, from either side. A note isn't part of a pairing | That a rejection's name reads back, which edits change a digest, and printing the ranking |
+| Every rejection in the folder when the desk is opened reaches the ranking, along with the details that were read from each case's file. It leaves those pairings out, from either side. A note or a date isn't part of a pairing, and amending only those saves the other details as they were read | That a rejection's name reads back, which edits change a digest, and printing the ranking |
+| After recovery, a sweep only withdraws, and only while it has met no problem. Each case that it withdraws is a waiting bag whose file dates it 90 days or more before today. Every open claim in the desk's list of links has been read, and scores under 35 with that bag or is rejected with it | That the list of links is complete, that a rejection in memory came from the disk, the scores themselves, and that no claim is filed meanwhile. That it withdraws every such bag, and all that `due` prints |
+| If a tag earns 35 or more, the score is the same whatever dates the two cases have, or none | The points that dates cost otherwise |
+| No date after today is saved, unless it was read from that same case's file | Working out today from the clock and the time zone, and that a later day exits with 2 |
 | Recovery changes a group only after every two names of each case have been found to be one file | The comparison of two files |
 | No move or recovery begins until each case's file has been read, and holds that case. No command moves or amends a held case | Which cases are held |
 | A new case never takes an id that a listed link, rejection or stray name mentions, even as a lost partner | Which number it takes, and finding the ids in a stray name |
@@ -124,16 +160,19 @@ rejection's link, and removing a name that looks like a killed save's draft.
 ## What's only tested
 
 - Each command that changes a case, under a kill, a power cut and a failing disk at each file
-  operation on a simulated machine.
+  operation on a simulated machine. A sweep of two bags is then run again, and has to finish.
 - Each kind of move, under a real SIGKILL at each link, unlink, rename and sync, and then the same
   for the recovery of each pattern that's left. test/kill.sh skips itself if strace is missing.
 - A power cut after an `init` that was cut short.
 - Clerks who work at the same time, a supervisor who swaps the desk under its lock, and random days
   at the desk against a model.
+- A claim that's filed at each file operation of a sweep, and `due` and `sweep` against a model.
 - All 4,096 patterns in memory. On the simulated disk, each pattern that a kill can leave is tried
   with a copy in place of a link and with a damaged file, and a pair's with one link more or less.
 - The scores, with true and wrong scraps against each known airline's tags, all three ways to write a
   tag, and the plurals of short words. The order of suggestions.
 - A desk that an older version wrote still opens, and keeps its rejections.
 - Size. With 15,000 bags and 15,000 claims waiting and 200,000 pairs delivered, a move took 0.4 s.
-  Ranking every claim took 29 s, most of it with the desk unlocked. test/size.py runs a smaller desk.
+  Ranking every claim took 37 s, and so did `due` with every bag over 90 days old, most of it with
+  the desk unlocked. With 15,000 more bags to withdraw, a sweep took 75 s, all of it locked.
+  test/size.py runs a smaller desk, where that sweep takes 2 s.
