@@ -1,11 +1,11 @@
 # Notes
 
 ## Open questions about the spec
-- **Should a date be able to send a bag to the sweep?** A date counts in the 35 that keeps a bag. So
-  a tagless bag that's found in January and typed with last year's number is at once a year old and
-  30 points further from its owner's claim, and `sweep` withdraws it. That's as the ticket has it.
-- **Should a description alone keep a bag?** It earns 30 at most. So a bag with no tag and no route
-  is swept at 90 days, even if an open claim describes it word for word. That's as the ticket has it.
+- **Should reopening a delivered case reopen its partner too?** The ticket names one case, but rule 2
+  keeps a pair in one stage. So both go back to waiting, and standard error names the partner.
+- **Should reopening a delivered pair reject it, as `cancel` does?** It doesn't, since the mistake may
+  have been the handover and not the match, and the two have to be matchable like any others. So if
+  the wrong bag was handed over, it's suggested for that claim again until a clerk runs `reject`.
 
 ## Rules that must always hold
 1. No case ever vanishes. It's in at least one folder at every moment, even if the power fails.
@@ -24,6 +24,8 @@
    to an open claim. That includes a claim that another clerk files before the bag is withdrawn.
 10. No date, however wrong, lowers the score of a bag whose tag earns 35 or more.
 11. A pairing that I rejected stays rejected when either case is given a date.
+12. A case that I reopen has the same id and details as when it was last shown.
+13. Once I'm told that a case is waiting again, it can be matched like any other.
 
 ## Other rules
 - A new case takes the number after the highest that any name in the desk's folders mentions, even a
@@ -48,8 +50,12 @@
   changed back are rejected again.
 - A clerk may match a rejected pair by hand, with `--anyway`.
 - `handover` doesn't need a `dispatch` first, since an owner may collect at the desk.
-- Delivered and withdrawn cases never move again. A paired case has to be cancelled before it's
-  withdrawn.
+- Only `reopen` moves a delivered or withdrawn case. A matched or dispatched one has to be cancelled
+  before it's withdrawn.
+- `reopen` refuses a case that's held or damaged, even one that's waiting already, since it couldn't be
+  matched. It also refuses a delivered case whose partner is. Earlier rejections stand.
+- A withdrawn case whose reopening is cut short between its two steps stays withdrawn. Its links are
+  those of a withdrawal, so recovery says that it finished one.
 - `suggest` shows up to three partners for each case (`--top`), if they score above 0. A tie goes to
   the lower number.
 - One misread character halves a tag's points, if five others agree. Fewer than three that agree
