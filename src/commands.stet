@@ -248,6 +248,17 @@ pub fn withdraw(edit desk: Desk, id: Id) -> Text {
   "{id} is withdrawn\n"
 }
 
+pub fn reopen(edit desk: Desk, id: Id) -> Text {
+  link = desk.find(id)
+  match link.folder.stage {
+    :waiting => _ = desk.read(link)  // If its file is damaged, it can't be matched.
+    :withdrawn => desk.advance(:single(id), :reopen)
+    else => fail Refusal.at(link)
+  }
+
+  "{id} is waiting again\n"
+}
+
 // The desk stays locked throughout, so no claim is filed between judging a bag and withdrawing it.
 // `done` gets a line for each bag as it goes, since a later run won't name that bag again.
 pub fn sweep(edit desk: Desk, day: Date, edit done: Text) -> Text {

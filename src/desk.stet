@@ -273,7 +273,7 @@ pub fn Desk.reject(edit self, pair: Pair, stage: Stage) {
 
 // Links the cases into the move's next stage, and leaves the rest to the code that recovers.
 pub fn Desk.advance(edit self, cases: Cases, move: Move) {
-  require (cases is :single(_)) == (move is :withdraw)
+  require (cases is :single(_)) == (move is :withdraw | :reopen)
   proved require move is not :release  // That's left to `settle`, which saves the rejection first.
 
   claim before Desk.perform(_, moved, _, _) {
@@ -299,7 +299,10 @@ pub fn Desk.advance(edit self, cases: Cases, move: Move) {
         Pattern { claim: only(move.from) }
       }
 
-      @perform(cases, start, :link(id.side, move.from, move.to))
+      linked = @perform(cases, start, :link(id.side, move.from, move.to))
+
+      // Recovery would take a reopened case's two links for a withdrawal's, and close it again.
+      if move is :reopen { @perform(cases, linked, :unlink(id.side, move.from)) } else { linked }
     }
     :pair(_) => {
       start = Pattern { bag: only(move.from), claim: only(move.from) }

@@ -66,7 +66,7 @@ claim before Desk.amend(_, new) {
   }
 }
 
-// Withdrawal is final, so no sweep counts ages to a day that hasn't come.
+// A swept bag may be thrown away, so no sweep counts ages to a day that hasn't come.
 claim before commands.sweep(_, day, _) { dates.is_by_today(day) }
 
 // Tracks found bags and passengers' claims, as files in folders that are named for their stages.
@@ -91,6 +91,7 @@ type Command =
   | dispatch(bag: Id, claim: Id)  // hand a matched bag to the courier
   | handover(bag: Id, claim: Id)  // hand a matched or dispatched bag to its owner
   | withdraw(id: Id)  // close a bag or a claim that's still waiting
+  | reopen(id: Id)  // put a closed bag or claim back to waiting
   | due(OnDay)  // list the claims that are overdue, and the bags that may go
   | sweep(OnDay)  // withdraw the bags that `due` marks dispose
   | recover  // finish or undo interrupted steps, and list what needs a supervisor
@@ -141,6 +142,7 @@ fn carry_out(edit open: Desk, command: Command, edit done: Text) -> Output {
     :dispatch(one, other) => commands.hand_over(edit open, one, other, :dispatched)
     :handover(one, other) => commands.hand_over(edit open, one, other, :delivered)
     :withdraw(id) => commands.withdraw(edit open, id)
+    :reopen(id) => commands.reopen(edit open, id)
     :sweep(options) => commands.sweep(edit open, options.on.date(), edit done)
     :recover => commands.recover(edit open)
   }

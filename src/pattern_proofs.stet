@@ -32,7 +32,8 @@ fn is_all_or_nothing(move: Move) -> Bool {
   one_link = both_in(move.from).after(:link(:bag, move.from, move.to))
   two_links = one_link.after(:link(:claim, move.from, move.to))
   match move {
-    :withdraw => {
+    // Both have the same links after their first step, so a reopening that stops there is undone.
+    :withdraw | :reopen => {
       recovered(Pattern { bag: one_link.bag }) == Pattern { bag: only(:withdrawn) }
         and recovered(Pattern { claim: one_link.bag }) == Pattern { claim: only(:withdrawn) }
     }

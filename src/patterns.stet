@@ -10,6 +10,9 @@
 //
 // A command only makes the two links. The rest comes from `read_pattern`, just as it does after a
 // kill, so recovery runs the code that every move runs.
+//
+// A case by itself moves by one link and one unlink. Between the two, a reopening looks just like a
+// withdrawal, and is read as one. So a command that reopens it has to make the unlink too.
 part pattern_proofs
 
 pub type Side = bag | claim
@@ -29,6 +32,7 @@ pub table Move | from: Stage | to: Stage   | title: Str {
   recall       | :dispatched | :cancelling | "cancellation"
   release      | :cancelling | :waiting    | "cancellation"
   withdraw     | :waiting    | :withdrawn  | "withdrawal"
+  reopen       | :withdrawn  | :waiting    | "reopening"
 }
 
 // The set of stages in which one case has a link.
@@ -86,6 +90,8 @@ type Place = nowhere | at(Stage) | moving(Move) | scattered
 fn Stages.place(self) -> Place {
   if @is_empty() { return :nowhere }
   if Stage.all.first_where(stage => self == only(stage)) is some(stage) { return :at(stage) }
+
+  // `withdraw` is listed before `reopen`, so it's the one that's found for their links.
   move = Move.all.first_where(move => self == only(move.from).plus(move.to)) else return :scattered
   :moving(move)
 }
