@@ -248,12 +248,19 @@ pub fn withdraw(edit desk: Desk, id: Id) -> Text {
   "{id} is withdrawn\n"
 }
 
-pub fn reopen(edit desk: Desk, id: Id) -> Text {
+// A pair's two cases are always in one stage, so a delivered case takes its partner with it, and
+// `notices` gets a line to say so.
+pub fn reopen(edit desk: Desk, id: Id, edit notices: List<Text>) -> Text {
   link = desk.find(id)
   match link.folder.stage {
     :waiting => _ = desk.read(link)  // If its file is damaged, it can't be matched.
     :withdrawn => desk.advance(:single(id), :reopen)
-    else => fail Refusal.at(link)
+    :delivered => {
+      partner = link.partner_id() else panic("a delivered case has a partner")
+      desk.advance(:pair(pair_of(id, partner)), :retrieve)
+      notices.push("{partner} was delivered with {id}, and is waiting again too")
+    }
+    :matched | :dispatched | :cancelling => fail Refusal.at(link)
   }
 
   "{id} is waiting again\n"

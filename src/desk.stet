@@ -335,7 +335,8 @@ fn Desk.link(self, from: Str, folder: Str, to: Str) {
 fn Desk.perform(self, cases: Cases, pattern: Pattern, step: Step) -> Pattern {
   proved require pattern.allows(step)
   proved require if cases is :pair(pair)
-      and (step is :link(_, _, :waiting) or pattern.is_returning()) {
+      and ((step is :link(_, from, :waiting) and from is not :delivered)
+        or pattern.is_returning()) {
     @has_rejection(pair)
   }
 

@@ -30,7 +30,10 @@ claim never uses Desk.link except [Desk.perform, Desk.reject]
 // Before the first of a cancelled pair is linked back to waiting, the two are rejected with the
 // details that they have then. `perform` requires a rejection for each later step too.
 claim before Desk.perform(_, cases, pattern, step) inside Desk.advance, Desk.repair {
-  if cases is :pair(pair) and step is :link(_, _, :waiting) and not pattern.is_returning() {
+  if cases is :pair(pair)
+      and step is :link(_, from, :waiting)
+      and from is not :delivered
+      and not pattern.is_returning() {
     Desk.reject(_, pair, :cancelling) returned _
   }
 }
@@ -125,8 +128,14 @@ type Output = text(Text) | search(Search) | agenda(Agenda)
 // search nor a pager holds up the other clerks.
 data Outcome { exit: Exit = :done, output: Output = :text(""), messages: List<Text> = [] }
 
-// A command that fails part way leaves what it has to print in `done`.
-fn carry_out(edit open: Desk, command: Command, edit done: Text) -> Output {
+// A command that fails part way leaves what it has to print in `done`. One that succeeds may leave
+// `notices` for standard error.
+fn carry_out(
+  edit open: Desk,
+  command: Command,
+  edit done: Text,
+  edit notices: List<Text>,
+) -> Output {
   text = match command {
     :suggest(id, options) => return :search(commands.suggest(edit open, id, options.top))
     :due(options) => return :agenda(commands.due(edit open, options.on.date()))
@@ -142,7 +151,7 @@ fn carry_out(edit open: Desk, command: Command, edit done: Text) -> Output {
     :dispatch(one, other) => commands.hand_over(edit open, one, other, :dispatched)
     :handover(one, other) => commands.hand_over(edit open, one, other, :delivered)
     :withdraw(id) => commands.withdraw(edit open, id)
-    :reopen(id) => commands.reopen(edit open, id)
+    :reopen(id) => commands.reopen(edit open, id, edit notices)
     :sweep(options) => commands.sweep(edit open, options.on.date(), edit done)
     :recover => commands.recover(edit open)
   }
@@ -170,8 +179,8 @@ fn run(path: Path, command: Command) -> Outcome {
   }
 
   if command is :init { desk.create(path) }
-  var open = Desk.open(path), done = ""
-  var outcome = Outcome { output: carry_out(edit open, command, edit done) } catch e {
+  var open = Desk.open(path), done = "", notices = List<Text>()
+  var outcome = Outcome { output: carry_out(edit open, command, edit done, edit notices) } catch e {
     stopped = match e {
       Refusal(refusal) => failure(:refused, refusal.reason)
       Unreadable(file) => failure(:refused, "{file}")
@@ -188,7 +197,7 @@ fn run(path: Path, command: Command) -> Outcome {
     return outcome
   }
 
-  outcome.messages = open.repairs + outcome.messages
+  outcome.messages = open.repairs + notices + outcome.messages
   if not open.problems.is_empty() {
     count = open.problems.size.with_noun("problem", "problems")
     outcome.messages.push("`bags recover` lists {count} for a supervisor")

@@ -299,6 +299,7 @@ fn plant(paths: Str) {
 }
 
 const matched = "claimed/C2 found/B2 matched/B1+C1 matched/C1+B1"
+const delivered = "claimed/C2 delivered/B1+C1 delivered/C1+B1 found/B2"
 const waiting = "claimed/C1 claimed/C2 found/B1 found/B2"
 const cancelled = "{waiting} rejected/B1+C1"
 
@@ -308,7 +309,9 @@ table Leftover   | paths: Str                                         | repair: 
   bag_unlinked   | "claimed/C1 matched/B1+C1 matched/C1+B1"           | "finished the match of B1 and C1"        | matched
   cancel_begun   | "matched/B1+C1 matched/C1+B1 cancelling/B1+C1"     | "undid the cancellation of B1 and C1"    | matched
   cancel_halfway | "cancelling/B1+C1 cancelling/C1+B1"                | "finished the cancellation of B1 and C1" | cancelled
-  handover       | "delivered/B1+C1 delivered/C1+B1 dispatched/C1+B1" | "finished the handover of B1 and C1"     | "claimed/C2 delivered/B1+C1 delivered/C1+B1 found/B2"
+  handover       | "delivered/B1+C1 delivered/C1+B1 dispatched/C1+B1" | "finished the handover of B1 and C1"     | delivered
+  reopen_begun   | "delivered/B1+C1 delivered/C1+B1 found/B1"         | "undid the reopening of B1 and C1"       | delivered
+  reopen_linked  | "delivered/B1+C1 delivered/C1+B1 found/B1 claimed/C1" | "finished the reopening of B1 and C1" | waiting
   withdrawal     | "claimed/C1 withdrawn/C1"                          | "finished the withdrawal of C1"          | "claimed/C2 found/B1 found/B2 withdrawn/C1"
 }
 
@@ -397,10 +400,11 @@ fn every_leftover() -> List<Text> {
     ("matched", "cancelling"),
     ("dispatched", "cancelling"),
     ("cancelling", "waiting"),
+    ("delivered", "waiting"),
   ] {
     (old_bag, old_claim) = pair_paths(from)
     (new_bag, new_claim) = pair_paths(to)
-    saved = if to == "waiting" { rejection } else { "" }
+    saved = if from == "cancelling" { rejection } else { "" }
     all.push("{old_bag} {new_bag} {old_claim} {saved}")
     all.push("{old_bag} {new_bag} {old_claim} {new_claim} {saved}")
     all.push("{new_bag} {old_claim} {new_claim} {saved}")
@@ -1263,6 +1267,52 @@ test "a withdrawn case is reopened as it was last shown, and the command can be 
   })
 }
 
+test "a delivered case is reopened with its partner, and either can be matched with anyone"
+    with scenarios {
+  (id, partner) = each(("B1", "C1"), ("C1", "B1"))
+  (bag, other) = each(("B1", "C1"), ("B1", "C2"), ("B2", "C1"))
+  with_desk(() => {
+    plant(delivered)
+    for case in ["B1", "C1"] {
+      _ = bags("amend {case} --tag 456 --route OSL --date 2026-12-20 --note 'ref {case}'")
+    }
+
+    (shown_bag, shown_claim) = (bags("show B1"), bags("show C1"))
+    expect run_command("reopen {id}") == CommandResult {
+      stdout: "{id} is waiting again\n",
+      stderr: "bags: {partner} was delivered with {id}, and is waiting again too\n",
+    }
+
+    for case in [id, partner] { expect bags("reopen {case}") == "{case} is waiting again\n" }
+    expect names() == waiting
+    expect bags("show B1") == shown_bag.replace("delivered with C1", "found")
+    expect bags("show C1") == shown_claim.replace("delivered with B1", "claimed")
+    expect suggested("C1") == "C1 B1"
+    expect bags("match {bag} {other}") == "{bag} and {other} are matched\n"
+  })
+}
+
+test "a pair that was delivered in spite of a rejection is still rejected when it's reopened"
+    with scenarios {
+  with_desk(() => {
+    plant("")
+    for command in ["reject", "match --anyway", "handover"] { _ = bags("{command} B1 C1") }
+    expect run_command("reopen C1").exit_code == 0
+    expect names() == cancelled and suggested("C1") == ""
+  })
+}
+
+test "a delivered case isn't reopened while its partner's file is damaged" with scenarios {
+  (id, path) = each(("B1", "delivered/C1+B1"), ("C1", "delivered/B1+C1"))
+  with_desk(() => {
+    plant(delivered)
+    write_file("desk/{path}", "")
+    result = run_command("reopen {id}")
+    expect result.exit_code == 1 and result.stderr.starts_with("bags: can't read {path}: ")
+    expect result.stdout == "" and names() == delivered
+  })
+}
+
 test "--help lists reopen" with scenarios {
   with_desk(() => { expect bags("--help").contains("\n  reopen ID ") })
 }
@@ -1423,6 +1473,7 @@ table Write | command: Str                  | start: Str {
   recall    | "cancel B1 C1"                | "dispatched/B1+C1 dispatched/C1+B1"
   reopen    | "reopen C1"                   | "withdrawn/C1"
   reshelve  | "reopen B1"                   | "withdrawn/B1"
+  retrieve  | "reopen B1"                   | "delivered/B1+C1 delivered/C1+B1"
 }
 
 test "no command changes a case whose file is damaged" with scenarios {

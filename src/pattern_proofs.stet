@@ -41,7 +41,7 @@ fn is_all_or_nothing(move: Move) -> Bool {
     :cancel | :recall => {
       recovered(one_link) == both_in(move.from) and recovered(two_links) == both_in(:waiting)
     }
-    :confirm | :dispatch | :collect | :deliver => {
+    :confirm | :dispatch | :collect | :deliver | :retrieve => {
       recovered(one_link) == both_in(move.from) and recovered(two_links) == both_in(move.to)
     }
   }

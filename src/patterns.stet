@@ -17,8 +17,9 @@ part pattern_proofs
 
 pub type Side = bag | claim
 
-// A pair that's taken apart passes through `cancelling` and never rests there. If it went straight
-// back to `waiting`, its links would look the same as those of a match.
+// A pair that's cancelled passes through `cancelling` and never rests there. If it went straight
+// back to `waiting`, its links would look the same as those of a match. A delivered pair can go
+// straight back, since no move leads from `waiting` to `delivered`.
 pub type Stage = waiting | matched | dispatched | delivered | cancelling | withdrawn
 
 pub fn Stage.is_open(self) -> Bool { self is :waiting | :matched | :dispatched }
@@ -33,6 +34,7 @@ pub table Move | from: Stage | to: Stage   | title: Str {
   release      | :cancelling | :waiting    | "cancellation"
   withdraw     | :waiting    | :withdrawn  | "withdrawal"
   reopen       | :withdrawn  | :waiting    | "reopening"
+  retrieve     | :delivered  | :waiting    | "reopening"
 }
 
 // The set of stages in which one case has a link.

@@ -22,6 +22,7 @@ test "exactly the patterns that no move passes through are impossible" {
     + trail(:matched, :cancelling)
     + trail(:dispatched, :cancelling)
     + trail(:cancelling, :waiting)
+    + trail(:delivered, :waiting)
   for single in [stages([:waiting]), stages([:waiting, :withdrawn]), stages([:withdrawn])] {
     possible.push(Pattern { bag: single })
     possible.push(Pattern { claim: single })
