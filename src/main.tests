@@ -1225,7 +1225,17 @@ test "a sweep and another clerk act as if one went after the other" with scenari
   })
 }
 
-// The last test would pass a sweep that let a claim be filed, and then withdrew its bag anyway.
+test "a sweep and the reopening of a claim act as if one went after the other" with scenarios {
+  set_time_limit(600s)
+  with_desk(() => {
+    stock_shelf()
+    _ = bags("withdraw C1")
+    check_concurrent("sweep", "reopen C1", reads: ["list", "recover"])
+  })
+}
+
+// `check_concurrent` would pass a sweep that let a claim be filed, and then withdrew its bag
+// anyway.
 test "a claim that's filed before its bag is withdrawn saves that bag" with scenarios {
   set_time_limit(300s)
   last_operation = 200
@@ -1543,6 +1553,22 @@ test "whatever fails, every case has a link, even before recovery" with scenario
   })
 }
 
+test "whatever fails, a case keeps its details, and one that's said to be waiting can be matched"
+    with scenarios {
+  set_time_limit(600s)
+  start = each("withdrawn/B1", "delivered/B1+C1 delivered/C1+B1")
+  with_desk(() => {
+    plant(start)
+    _ = bags("recover")  // This syncs the planted links.
+    saved = read_link(paths_of("B1", start)[0])
+    result = simulate(() => run_command("reopen B1"))
+    scenarios.power_loss()
+    expect bags("recover").ends_with("4 cases in order, 0 problems\n")
+    expect paths_of("B1", names()).map(path => read_link(path)) == [saved]
+    if result.stdout != "" { expect bags("match B1 C1") == "B1 and C1 are matched\n" }
+  })
+}
+
 test "what's done after an init that was cut short survives a power cut" with scenarios {
   scenarios.run(main, autostart: false, () => {
     simulate(only: [:crash, :error], () => { _ = run_command("init") })
@@ -1563,6 +1589,10 @@ table Race        | first: Str     | second: Str          | start: Str {
   match_recover   | "match B1 C1"  | "recover"            | ""
   cancel_handover | "cancel B1 C1" | "handover B1 C1"     | "matched/B1+C1 matched/C1+B1"
   cancel_suggest  | "cancel B1 C1" | "suggest"            | "matched/B1+C1 matched/C1+B1"
+  two_reopenings  | "reopen B1"    | "reopen C1"          | "delivered/B1+C1 delivered/C1+B1"
+  reopen_match    | "reopen B1"    | "match B2 C1"        | "delivered/B1+C1 delivered/C1+B1"
+  reopen_amend    | "reopen B1"    | "amend B1 --tag 456" | "withdrawn/B1"
+  reopen_recover  | "reopen C1"    | "recover"            | "withdrawn/C1"
   two_recoveries  | "recover"      | "recover"            | "cancelling/B1+C1 cancelling/C1+B1"
 }
 
@@ -1612,7 +1642,13 @@ test "whenever a supervisor swaps the desk, a command's change is on the new one
 // rejected is suggested.
 type Few = Int where 1 <= it <= 2
 type Verb = confirm | confirm_anyway | reject | cancel | dispatch | handover
-type Action = pair(Verb, Few, Few) | repaint(is_bag: Bool, Few) | withdraw(is_bag: Bool, Few)
+
+type Action =
+  | pair(Verb, Few, Few)
+  | repaint(is_bag: Bool, Few)
+  | withdraw(is_bag: Bool, Few)
+  | reopen(is_bag: Bool, Few)
+
 type Day = List<Action> where it.size <= 25
 
 data ModelCase { stage: Text = "waiting", partner: Text = "", is_red: Bool = false }
@@ -1679,6 +1715,13 @@ fn Model.act(edit self, action: Action) -> (Text, Bool) {
       is_single = @cases[id].partner == ""
       if is_single { @cases[id].stage = "withdrawn" }
       ("withdraw {id}", is_single)
+    }
+    :reopen(is_bag, number) => {
+      id = "{if is_bag { "B" } else { "C" }}{number}"
+      was = @cases[id]
+      if was.stage == "withdrawn" { @cases[id].stage = "waiting" }
+      if was.stage == "delivered" { @put(id, was.partner, "waiting") }
+      ("reopen {id}", was.stage != "matched" and was.stage != "dispatched")
     }
   }
 }
