@@ -118,6 +118,11 @@ check 3 handover B3 C3
 bags found sled --date 2020-01-01 > /dev/null
 check 1 sweep
 
+# A swept bag, a withdrawn claim and a delivered pair go back to waiting.
+check 1 reopen B4
+check 1 reopen C2
+check 3 reopen C3
+
 status=0
 for pid in $checks; do wait "$pid" || status=1; done
 exit $status

@@ -26,6 +26,10 @@ for command in match dispatch handover; do bags $command B1 C1 > /dev/null; done
 same "$(stat -c %i desk/delivered/B1+C1 desk/delivered/C1+B1)" "$inodes"
 same "$(bags recover)" "3 cases in order, 0 problems"
 
+# And back again, if that was a mistake.
+same "$(bags reopen C1 2> /dev/null)" "C1 is waiting again"
+same "$(stat -c %i desk/found/B1 desk/claimed/C1)" "$inodes"
+
 # A file that's far too large to be a case is listed, and isn't read. This one takes up no space.
 truncate -s 100G desk/found/B2
 code=0

@@ -57,3 +57,8 @@ unclaimed = [f"B{n}" for n in range(total + 1, total + WAITING + 1)]
 for bag in unclaimed:
     write(f"found/{bag}", bag, description="umbrella", date="2020-01-01")
 assert bags("sweep") == [f"{bag} is withdrawn" for bag in ["B3", *unclaimed]]
+
+# B3 was swept, and C1 delivered with B1.
+for case in ["B3", "C1"]:
+    assert bags("reopen", case) == [f"{case} is waiting again"]
+assert bags("match", "B3", "C1") == ["B3 and C1 are matched"]
