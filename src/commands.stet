@@ -251,6 +251,17 @@ pub fn withdraw(edit desk: Desk, id: Id) -> Text {
 // A pair's two cases are always in one stage, so a delivered case takes its partner with it, and
 // `notices` gets a line to say so.
 pub fn reopen(edit desk: Desk, id: Id, edit notices: List<Text>) -> Text {
+  // It saves nothing and rejects nothing, so each case keeps the file that it had.
+  claim never uses files except [files.read, Desk.perform, Desk.reject]
+  claim Desk.reject never called
+
+  // It only moves this case and any partner, and only from where it was closed.
+  claim before Desk.advance(_, cases, move) {
+    move.from is :withdrawn | :delivered and move.to is :waiting and cases.has(id)
+  }
+
+  claim if succeeds { desk.is_ready(id) }
+
   link = desk.find(id)
   match link.folder.stage {
     :waiting => _ = desk.read(link)  // If its file is damaged, it can't be matched.

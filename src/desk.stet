@@ -110,6 +110,13 @@ pub fn Desk.find(self, id: Id) -> Link {
   @links.first_where(link => link.id == id) else fail Refusal { reason: "there's no case {id}" }
 }
 
+// The case is listed as waiting and isn't held, and its file has been read.
+pub spec fn Desk.is_ready(self, id: Id) -> Bool {
+  not @held.has(id)
+    and (any link in @links { link.id == id and link.folder.stage is :waiting })
+    and any Desk.read(_, _) returned case { case.id == id }
+}
+
 pub fn Desk.read(self, link: Link) -> Details {
   claim if succeeds { result.id == link.id and Details.decode returned result }
 
@@ -289,6 +296,11 @@ pub fn Desk.advance(edit self, cases: Cases, move: Move) {
     }
   }
 
+  claim if move is :reopen | :retrieve { Desk.reject never called }
+  claim if succeeds and move is :reopen | :retrieve {
+    every id in cases.ids() { @links.has(cases.link(id.side, :waiting)) }
+  }
+
   for id in cases.ids() { _ = @read(@find(id)) }
   if survey.obstacle(@links, cases, move.from) is some(link) { fail Refusal.at(link) }
   pattern = match cases {
@@ -311,6 +323,8 @@ pub fn Desk.advance(edit self, cases: Cases, move: Move) {
     }
   }
 
+  prove if move is :reopen { pattern.is_reopened() }
+  prove if move is :retrieve { pattern.is_reopened() }
   @links.retain(link => not cases.has(link.id))
   @settle(cases, pattern)
 }

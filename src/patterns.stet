@@ -67,6 +67,13 @@ pub fn Pattern.of(self, side: Side) -> Stages {
 // A cancelled pair has begun to go back to waiting, and hasn't finished.
 pub fn Pattern.is_returning(self) -> Bool { @bag.has(:waiting) and @claim.has(:cancelling) }
 
+// Each case is linked back to waiting, and has at most its name in delivered left to lose.
+pub spec fn Pattern.is_reopened(self) -> Bool { @bag.is_reopened() and @claim.is_reopened() }
+
+spec fn Stages.is_reopened(self) -> Bool {
+  @is_empty() or self == only(:waiting) or self == only(:delivered).plus(:waiting)
+}
+
 pub type Step = link(side: Side, from: Stage, to: Stage) | unlink(side: Side, stage: Stage)
 
 pub fn Pattern.after(self, step: Step) -> Pattern {
@@ -118,7 +125,13 @@ pub fn read_pattern(pattern: Pattern) -> Reading {
     }
   }
 
-  // The way back to waiting has only one first step.
+  // A reopening that has got this far is never undone.
+  claim if pattern.is_reopened() and result is :at_rest(stage) { stage is :waiting }
+  claim if pattern.is_reopened() and result is :finish(_, next) | :undo(_, next) {
+    next is :unlink(_, :delivered) and pattern.after(next).is_reopened()
+  }
+
+  // A cancelled pair's way back to waiting has only one first step.
   claim if result is :finish(_, next) | :undo(_, next) and not pattern.is_returning() {
     if next is :link(_, _, _) or pattern.after(next).is_returning() {
       next is :link(:bag, :cancelling, :waiting)

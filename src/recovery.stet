@@ -193,8 +193,14 @@ fn Desk.doubt(self, group: Group) -> Text? {
 fn Desk.settle(edit self, cases: Cases, start: Pattern) {
   proved require if start.is_returning() and cases is :pair(pair) { @has_rejection(pair) }
 
+  claim if start.is_reopened() { Desk.reject never called }
+  claim if succeeds and start.is_reopened() {
+    every id in cases.ids() { @links.has(cases.link(id.side, :waiting)) }
+  }
+
   var pattern = start
   loop {
+    invariant if start.is_reopened() { pattern.is_reopened() }
     invariant if pattern.is_returning() and cases is :pair(pair) { @has_rejection(pair) }
 
     match read_pattern(pattern) {
