@@ -33,9 +33,9 @@ Build it with `stet release -o out/bags`, and put out/ on your PATH.
     $ bags recover
     3 cases in order, 0 problems
 
-`bags --help` also has `cancel`, `withdraw`, `amend`, `list` and `show`. The desk is ./desk, or the
-folder after `--desk`. It needs one file system with hard links and `flock`. Clerks with separate
-accounts need write access to each other's files, as from a shared group and `umask 002`.
+`bags --help` also has `cancel`, `withdraw`, `reopen`, `amend`, `list` and `show`. The desk is ./desk,
+or the folder after `--desk`. It needs one file system with hard links and `flock`. Clerks with
+separate accounts need write access to each other's files, as from a shared group and `umask 002`.
 
 A score is up to 50 for the tag, 20 for the route and 30 for the description. A tag may be any scrap,
 with `?` for a character that can't be read. Tags that conflict cost 25.
@@ -88,11 +88,34 @@ while it's waiting, matched or dispatched. A last line counts the open cases tha
 | `dispose` | any other waiting bag of 90 days or more |
 
 A bag may belong to a claim that scores 35 or more with it, unless that pairing is rejected. That
-includes a claim that's paired with another bag. A description alone earns at most 30.
+includes a claim that's paired with another bag.
 
-`bags sweep` withdraws the bags that `due` marks `dispose`. That's final, so its `--on` can't be after
-today, and it withdraws nothing if it meets a problem for a supervisor. If it's cut short, run it
-again. Other clerks wait while it runs.
+`bags sweep` withdraws the bags that `due` marks `dispose`. Its `--on` can't be after today, and it
+withdraws nothing if it meets a problem for a supervisor. If it's cut short, run it again. Other clerks
+wait while it runs.
+
+**Read `bags due` before you sweep.** A sweep has two limits, and each can take a bag that has an owner:
+
+- A date counts in the 35 that keeps a bag. So a tagless bag that's typed with last year's number is at
+  once a year old and 30 points further from its owner's claim.
+- A description alone never keeps a bag, even word for word, since it earns at most 30. Otherwise each
+  new claim for a black suitcase would keep the old ones on the shelf.
+
+To get a wrongly swept bag back, find it in `bags list withdrawn` and reopen it. Its age still counts
+from its own date, so before the next sweep, amend that date or match the bag.
+
+    $ bags reopen B2
+    B2 is waiting again
+    $ bags amend B2 --date 2027-01-02
+    B2 is amended
+
+## Reopening a case
+
+`bags reopen ID` puts a withdrawn or delivered case back to waiting, with the same id and details. It's
+safe to repeat. A matched or dispatched case is refused, since `cancel` is for those.
+
+A delivered case takes its partner back to waiting with it, and standard error says so. That doesn't
+reject their pairing, so if the wrong bag was handed over, run `bags reject` too.
 
 ## The folders
 
@@ -116,6 +139,10 @@ Every move of a pair takes four steps, and each is on the disk before the next b
 A cancellation moves the pair into cancelling, links its rejection, and moves it on. Once both cases
 are in cancelling, it's always finished. A withdrawal is one link and one unlink, and is finished.
 
+Reopening a delivered pair takes the four steps, straight to found and claimed. An older version of
+this program holds the pair for a supervisor if that's cut short. Reopening a withdrawn case is one
+link and one unlink. Between them it looks like a withdrawal, so recovery leaves it withdrawn.
+
 Every command locks the desk and recovers first. Any other pattern is impossible, and so are copies
 in place of links. `bags recover` lists those, along with damaged and stray files. Their cases are
 held while the rest of the desk carries on. A supervisor takes the lock with `flock desk sh`, uses
@@ -130,11 +157,12 @@ order. None of them models a kill, a power cut or a second clerk.
 | Proved | Where the proof stops, and only tests go on |
 |-|-|
 | No step of a move or a recovery removes the last link in a case's pattern. A step links or unlinks only the name that it planned to, and syncs it | That the pattern is what's on the disk, and how names are spelled |
-| A match, handover or cancellation is undone after its first link, and finished after its second | That a command makes those two links |
+| A match, handover, cancellation or pair's reopening is undone after its first link, and finished after its second. A withdrawn case's reopening is undone if it stops after its link | That a command makes those links |
 | Recovery takes any pattern that it doesn't call impossible to one where each case is in exactly one stage, and a pair is in the same one. A group's pattern is exactly its links, and a group that's at rest has them all in one stage | Listing the links, sorting them into groups and repairing each group. Which patterns are impossible |
 | No command moves a pair while a link pairs its bag or its claim with another case, so its new links never give a bag two claims, or a claim two bags. Recovery only links cases back to waiting | That the desk's list of links is complete |
 | Before the first of a cancelled pair is linked back to waiting, their rejection is linked and synced, unless the desk already has it. It's for the details just read from their files. Recovery takes the later steps only if the two are rejected with the details that it has just read | That a rejection which the desk has in memory is on the disk |
 | When `reject` succeeds, it has rejected the two cases that it was given, and its only link is that rejection | That both cases are waiting |
+| `reopen` saves no file and rejects no pairing. Its only move is of that case, with any partner, from withdrawn or delivered to waiting. When it succeeds, the desk's list of links has the case as waiting and not held, and its file has been read | That `show` then prints the same details, that `match` accepts it, and that a matched or dispatched case exits with 1 |
 | Filing and amending save nothing but the details that they're given, under that case's name | That they do save, how details are written, and which ones `amend` keeps |
 | No tag or route of over 60 characters is saved, unless it was read from that same case's file | That a longer one exits with 2, that 60 are accepted, and that a case which has a longer one still works |
 | Every rejection in the folder when the desk is opened reaches the ranking, along with the details that were read from each case's file. It leaves those pairings out, from either side. A note or a date isn't part of a pairing, and amending only those saves the other details as they were read | That a rejection's name reads back, which edits change a digest, and printing the ranking |
@@ -154,13 +182,14 @@ rejection's link, and removing a name that looks like a killed save's draft.
 ## What's checked at run time
 
 - A case's details are checked whenever they're typed or read.
-- A run panics if its own code asks to withdraw a pair, to pair a case with nothing or with its own
-  side, or to carry on from an impossible pattern. That it never does isn't proved.
+- A run panics if its own code asks to give a pair a single case's move, to pair a case with nothing
+  or with its own side, or to carry on from an impossible pattern. That it never does isn't proved.
 
 ## What's only tested
 
 - Each command that changes a case, under a kill, a power cut and a failing disk at each file
-  operation on a simulated machine. A sweep of two bags is then run again, and has to finish.
+  operation on a simulated machine. A sweep of two bags is then run again, and has to finish. A
+  case that `reopen` said was waiting has to be matched after a power cut.
 - Each kind of move, under a real SIGKILL at each link, unlink, rename and sync, and then the same
   for the recovery of each pattern that's left. test/kill.sh skips itself if strace is missing.
 - A power cut after an `init` that was cut short.
