@@ -323,7 +323,10 @@ pub fn Desk.advance(edit self, cases: Cases, move: Move) {
     }
   }
 
-  prove if move is :reopen { pattern.is_reopened() }
+  prove if move is :reopen { pattern.is_reopened() } by {
+    patterns.unlinking_withdrawn_leaves_waiting()
+  }
+
   prove if move is :retrieve { pattern.is_reopened() }
   @links.retain(link => not cases.has(link.id))
   @settle(cases, pattern)

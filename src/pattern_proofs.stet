@@ -62,3 +62,7 @@ pub proof fn an_allowed_step_loses_no_case(pattern: Pattern, step: Step, side: S
 
   claim pattern.after(step).of(side).is_empty() == pattern.of(side).is_empty()
 }
+
+pub proof fn unlinking_withdrawn_leaves_waiting() {
+  claim only(:withdrawn).plus(:waiting).minus(:withdrawn) == only(:waiting)
+}
