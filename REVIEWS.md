@@ -1,0 +1,63 @@
+# Reviews
+
+## 2027-01-09, after `reopen` was added
+
+Two small bugs, both in how a description's words are read. No case was lost, paired twice or left
+half moved, and nothing panicked.
+
+Tried on the built program:
+- 6,000 random moves, rejections and amendments against a model written for this review. A real
+  SIGKILL, a disk error or a full disk cut 456 of them short, and faults were aimed at their
+  recoveries too. The stages and suggestions always agreed.
+- Clerks who reopen, match and sweep at once, and a wait of two minutes for the lock.
+- Pipes, folders, symbolic links, empty files and odd names in a case's place. A desk reached through
+  a link, a stage's folder that's a link, and a full standard output.
+- Years 0000 and 9999, 15 settings of `TZ`, the largest id, about 35 pairs of tags, and odd text.
+- A desk with 200,000 pairs delivered and 15,000 bags waiting.
+
+### Bugs
+
+1. **Retyping an apostrophe can bring a rejected pairing back.** `´` is the accent key, which is often
+   typed for an apostrophe on European keyboards.
+
+       bags found 'child´s car seat'
+       bags claim 'car seat'
+       bags reject B1 C1
+       bags amend B1 --description "child's car seat"
+       bags suggest
+
+   It should print `no suggestions`. NOTES.md says that punctuation doesn't count as a change, and
+   going from `'` to `’` or to a backtick doesn't. It suggested B1 for C1 again, with 24 points.
+   Amending `Samsonite™ case` to `Samsonite case` also brought a rejected pairing back.
+
+2. **Some symbols hide a word, or count as one.** Descriptions are to be compared by their words.
+   - `Samsonite™` against `Samsonite` should earn 30, as `Samsonite®` does. It earned 0.
+   - `red ❤️` against `blue ☀️` should earn 0, since they share no word and no symbol. It earned 15, and
+     was suggested. Each emoji ends in U+FE0F, as emoji keyboards type it. With a bare `❤` it earned 0.
+
+### For the owner to decide
+
+README.md or NOTES.md names each of these. The first four can sweep a bag whose owner has a claim open.
+
+1. **An unreadable B in `B6`.** A bag tagged `?6123456` earns 22 against the claim's `B6123456`, as if
+   a digit were misread, while `??123456` earns 45. So reading more of the tag costs points. As
+   `black suitcase` against `dark trolley with a red strap`, both dated 2026-09-01, it scored 32 and was
+   swept. `?61234??` even conflicts with `B6123456`.
+2. **A printed tag that has lost its first digit.** `074 KL 123456` conflicts with `0074123456`. With
+   the same route, description and date, the bag scored 25 and was swept.
+3. **Reopening a delivered pair doesn't keep its bag.** Two cases that say only `black suitcase`, dated
+   2026-09-01, were matched and handed over. After `reopen C1`, the next sweep withdrew B1, which a
+   clerk had matched with that very claim.
+4. **A mistyped year.** A tagless bag that was typed with last year's number was swept, though its route
+   and description were the claim's. The ticket settles this, and `reopen` and `amend` got it back.
+5. **`reopen C1` after the wrong bag was handed over** lists that bag as found, though it has left the
+   desk, and suggests it for C1 again. These are the open questions in NOTES.md.
+6. **`due` marks a bag `dispose` when its owner's claim is damaged,** even with the same whole tag. It
+   warns only on standard error, and exits with 0. `sweep` refuses, but a clerk may work from the list.
+7. **A long sweep holds up every clerk.** Sweeping 15,000 bags took 3 s on a new desk, and 48 s with
+   200,000 pairs delivered. A clerk who had waited 12 s for the lock was told to "end the run that has
+   it". A sweep that was killed after two bags named neither, and nor did the next one.
+8. **A killed `reopen` of a withdrawn case** leaves it withdrawn, and `recover` says "finished the
+   withdrawal of B1". Running `reopen` again works.
+9. **Files that a person moves away go unnoticed.** With C1 moved to the top of the desk and its
+   rejection removed, `recover` found no problem, and the next passenger's claim was given the id C1.
