@@ -151,33 +151,69 @@ A cancelled pair that's put back to wait by hand also needs `bags reject`.
 
 ## What's proved
 
-The proofs are about patterns of links in memory, and about which file calls a run makes, in what
-order. None of them models a kill, a power cut or a second clerk.
+The proofs cover the links that a run holds in memory, and the order of its file calls. So for every
+rule below, these parts are only tested:
 
-| Proved | Where the proof stops, and only tests go on |
-|-|-|
-| No step of a move or a recovery removes the last link in a case's pattern. A step links or unlinks only the name that it planned to, and syncs it | That the pattern is what's on the disk, and how names are spelled |
-| A match, handover, cancellation or pair's reopening is undone after its first link, and finished after its second. A withdrawn case's reopening is undone if it stops after its link | That a command makes those links |
-| Recovery takes any pattern that it doesn't call impossible to one where each case is in exactly one stage, and a pair is in the same one. A group's pattern is exactly its links, and a group that's at rest has them all in one stage | Listing the links, sorting them into groups and repairing each group. Which patterns are impossible |
-| No command moves a pair while a link pairs its bag or its claim with another case, so its new links never give a bag two claims, or a claim two bags. Recovery only links cases back to waiting | That the desk's list of links is complete |
-| Before the first of a cancelled pair is linked back to waiting, their rejection is linked and synced, unless the desk already has it. It's for the details just read from their files. Recovery takes the later steps only if the two are rejected with the details that it has just read | That a rejection which the desk has in memory is on the disk |
-| When `reject` succeeds, it has rejected the two cases that it was given, and its only link is that rejection | That both cases are waiting |
-| `reopen` saves no file and rejects no pairing. Its only move is of that case, with any partner, from withdrawn or delivered to waiting. When it succeeds, the desk's list of links has the case as waiting and not held, and its file has been read | That `show` then prints the same details, that `match` accepts it, and that a matched or dispatched case exits with 1 |
-| Filing and amending save nothing but the details that they're given, under that case's name | That they do save, how details are written, and which ones `amend` keeps |
-| No tag or route of over 60 characters is saved, unless it was read from that same case's file | That a longer one exits with 2, that 60 are accepted, and that a case which has a longer one still works |
-| Every rejection in the folder when the desk is opened reaches the ranking, along with the details that were read from each case's file. It leaves those pairings out, from either side. A note or a date isn't part of a pairing, and amending only those saves the other details as they were read | That a rejection's name reads back, which edits change a digest, and printing the ranking |
-| After recovery, a sweep only withdraws, and only while it has met no problem. Each case that it withdraws is a waiting bag whose file dates it 90 days or more before today. Every open claim in the desk's list of links has been read, and scores under 35 with that bag or is rejected with it | That the list of links is complete, that a rejection in memory came from the disk, the scores themselves, and that no claim is filed meanwhile. That it withdraws every such bag, and all that `due` prints |
-| If a tag earns 35 or more, the score is the same whatever dates the two cases have, or none | The points that dates cost otherwise |
-| No date after today is saved, unless it was read from that same case's file | Working out today from the clock and the time zone, and that a later day exits with 2 |
-| Recovery changes a group only after every two names of each case have been found to be one file | The comparison of two files |
-| No move or recovery begins until each case's file has been read, and holds that case. No command moves or amends a held case | Which cases are held |
-| A new case never takes an id that a listed link, rejection or stray name mentions, even as a lost partner | Which number it takes, and finding the ids in a stray name |
-| Opening a desk lists no folder until it has locked the desk, and synced both that folder and the desk's own | That the lock is kept until the command ends, and that it's still the desk's folder that's locked |
+- What a kill, a power cut or a second clerk really does.
+- That the run's list of cases and rejections matches the folders, and that names and details read
+  back as they were written.
+- That a command line reaches the right code, that a fair command is accepted, and that the output
+  and the exit code are right.
 
-Those mostly say what never happens. That a fair command is accepted is only tested.
+**Moves and recovery**
 
-The compiler also checks that the only writes are making the folders, filing, amending, a step, a
-rejection's link, and removing a name that looks like a killed save's draft.
+- No step of a move or a recovery removes a case's last link. Each step changes only the name that it
+  planned to, and syncs it to the disk.
+- No move gives a bag two claims, or a claim two bags. Recovery never pairs anything.
+- Recovery's plan undoes a pair's move that stopped after one link, and finishes one that got to two.
+  For any links that it doesn't call impossible, the plan leaves each case in one stage, and a pair
+  in the same one. Only tested: that commands make those links, that recovery finds the cases and
+  follows its plan, and which links it calls impossible.
+- No case is moved or recovered until its file has been read and has the right id. Recovery also
+  checks first that a case's names are one file, and not copies. The comparison itself is only tested.
+- No command moves or amends a case that's held for a supervisor. Which cases are held is only tested.
+- A run locks the desk and syncs each folder before it lists that folder. That it keeps the lock to
+  the end, and notices a desk that was swapped, is only tested.
+
+**Rejections**
+
+- When `reject` succeeds, those two cases are rejected. That both have to be waiting, and that it moves
+  neither, is only tested.
+- A cancelled pair is rejected, with the details that it has then, before either case is waiting
+  again. That goes for a cancellation that recovery finishes too.
+- `suggest` leaves out every pairing that was rejected with the details that it has now, whether it
+  starts from the bag or from the claim.
+- Amending only a note or a date leaves the other details alone, so a rejection stands. Which other
+  edits bring a pairing back is only tested.
+
+**Filing and amending**
+
+- Details are only saved under their own case's name. That they're the ones that were typed, that
+  `amend` keeps the rest when a tag, route or description changes, and that they're saved at all, is
+  only tested.
+- A new case never takes an id that a case, a partner, a rejection or a stray name has. Which number it
+  takes, and finding the ids in a stray name, are only tested.
+- No tag or route of over 60 characters is saved, and no date after today, unless that case already had
+  it. Working out today's date is only tested.
+
+**Scores and sweeps**
+
+- If a tag earns 35 or more, dates don't change the score. All else about scores is only tested.
+- A sweep only withdraws waiting bags that are dated 90 days or more before today, and none once it has
+  met a problem for a supervisor.
+- It reads every open claim first, and keeps a bag that scores 35 or more with one, unless that pairing
+  is rejected. That it withdraws all the other old bags, and what `due` lists, are only tested.
+
+**Reopening**
+
+- `reopen` rewrites no details and rejects no pairing. It only moves that case and any partner, and only
+  from withdrawn or delivered to waiting.
+- When it succeeds, the case is waiting, isn't held, and has a file that can be read. That `show` then
+  prints the same details, and that `match` accepts it, are only tested.
+- If a withdrawn case's reopening stops between its two steps, recovery's plan leaves it withdrawn.
+
+The compiler also checks that the program only writes in order to make the folders, save a case, take
+a step of a move, link a rejection, or remove what looks like a killed save's draft.
 
 ## What's checked at run time
 
