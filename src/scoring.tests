@@ -83,6 +83,16 @@ test "only four digits, a code and six digits are tried without the code" {
   expect typed_points("007A KL 123456", "0074123456") == 22
 }
 
+test "a different tag conflicts with a printed one" {
+  wrong = each("0074 KL 991234", "0074991234", "KL991234", "007499")
+  expect typed_points(wrong, each("0074123456", "0074 KL 123456", "0074 ?? 123456")) == -25
+}
+
+test "a torn printed tag conflicts with a different one, and agrees with its own" {
+  expect typed_points("0074 KL 1234", each("0074 KL 991234", "0074 ?? 991234")) == -25
+  expect typed_points(each("0074 KL 1234", "0074 ?? 1234"), "0074 KL 123456") == 50
+}
+
 test "a route scores by its airports and legs" {
   points = ["LIS-AMS-OSL", "AMS-OSL", "OSL-AMS-LIS", "osl", "JFK", ""].map(route => {
     score(clues("x", route), clues("x", "LIS-AMS-OSL")).route
