@@ -90,7 +90,14 @@ test "a different tag conflicts with a printed one" {
 
 test "a torn printed tag conflicts with a different one, and agrees with its own" {
   expect typed_points("0074 KL 1234", each("0074 KL 991234", "0074 ?? 991234")) == -25
+  expect typed_points("0279 B6 1234", each("0279 B6 961234", "0279 ?? 961234")) == -25
+  expect typed_points("0074 K? 1234", "0074 KL 991234") == -25
   expect typed_points(each("0074 KL 1234", "0074 ?? 1234"), "0074 KL 123456") == 50
+}
+
+test "a digit that's misread as a letter isn't a code, and a code may be misread too" {
+  expect typed_points(each("0074I23456", "O074123456", "0074 K1 1234"), "0074 KL 123456") == 50
+  expect typed_points("12A456", each("0074 KL 123456", "0074 ?? 123456")) == 35
 }
 
 test "a route scores by its airports and legs" {
@@ -390,4 +397,103 @@ test "copying the code as well as the ten digits never costs points" (
   )
 
   expect typed_points(printed, other) >= typed_points(number, other)
+}
+
+// Two random serials hardly ever share a run of digits, so these tags move the last six along by up
+// to two places, either way, and fill the gap with each digit.
+fn look_alikes(digits: [Digit; 10]) -> List<[Digit; 10]> {
+  var all = List<[Digit; 10]>()
+  for shift in -2..=2 {
+    for filler in 0..=9 {
+      var other = digits
+      for at in 4..10 {
+        other[at] = if 4 <= at + shift < 10 { digits[at + shift] } else { filler }
+      }
+
+      all.push(other)
+    }
+  }
+
+  all
+}
+
+fn written_points(one: Str, other: Str) -> Int {
+  (mine, theirs) = (details.tag_characters(one), details.tag_characters(other))
+  expect tag_points(mine, theirs) == tag_points(theirs, mine)
+  tag_points(mine, theirs)
+}
+
+test "one airline's whole tags conflict if two of the last six digits differ, however written" (
+  drawn: [Digit; 10],
+  unrelated: [Digit; 10],
+) {
+  code = each("KL", "AA", "B6", "XQ", "U2", "4U")
+  digits = issued_by(code, drawn)
+  for other in look_alikes(digits) + [issued_by(code, unrelated)] {
+    if [4, 5, 6, 7, 8, 9].count(at => digits[at] != other[at]) < 2 { continue }
+    for form in Form.all {
+      tag = written(digits, code, form, 10)
+      for other_form in Form.all {
+        expect written_points(tag, written(other, code, other_form, 10)) == -25
+      }
+    }
+  }
+}
+
+test "digits score against a printed tag just as they do against its ten digits" (
+  digits: [Digit; 10],
+  smudged: Place,
+  cuts: [Place; 2],
+) {
+  printed = written(digits, each("KL", "K?", "?L", "??"), :printed, smudged)
+  number = written(digits, "", :ten_digits, smudged)
+  for other in look_alikes(digits) {
+    for (from, to) in [(0, 10), (0, cuts[0]), (cuts[1], 10), (2, 8)] {
+      piece = scrap(other, none, from, to)
+      expect written_points(piece, printed) == written_points(piece, number)
+    }
+  }
+}
+
+test "a torn printed tag conflicts with a whole one if two digits after the code differ" (
+  drawn: [Digit; 10],
+) {
+  (code, read_as) = each(("KL", "KL"), ("KL", "??"), ("AA", "AA"), ("B6", "B6"), ("4U", "4U"))
+  digits = issued_by(code, drawn)
+  printed = written(digits, read_as, :printed, 10)
+  for other in look_alikes(digits) {
+    for to in 6..=10 {
+      if [4, 5, 6, 7, 8, 9].count(at => at < to and digits[at] != other[at]) < 2 { continue }
+      for from in 0..4 {
+        torn = "{scrap(other, none, from, 4)}{code}{scrap(other, none, 4, to)}"
+        expect written_points(torn, printed) == -25
+      }
+    }
+  }
+}
+
+// The tag as it's printed but without spaces, and with a ? at `smudged`, if it's that long.
+fn printed_characters(digits: [Digit; 10], code: Str, smudged: Int) -> Text {
+  tag = details.tag_characters(written(digits, code, :printed, 10))
+  if smudged < tag.size { "{tag[..smudged]}?{tag[smudged + 1..]}" } else { tag }
+}
+
+test "a true scrap of a printed tag never counts against it" (
+  drawn: [Digit; 10],
+  smudged: Place,
+  scrap_smudged: u8,
+) {
+  code = each("KL", "AA", "B6", "XQ", "U2", "4U")
+  digits = issued_by(code, drawn)
+  torn = printed_characters(digits, code, Int(scrap_smudged % 16))
+  for from in 0..12 {
+    for to in from..=12 {
+      expect written_points(torn[from..to], written(digits, code, :printed, smudged)) >= 0
+
+      // Where the code can't be read, a digit that's torn from it is taken for one of the ten.
+      if from != 5 and to != 5 {
+        expect written_points(torn[from..to], written(digits, "??", :printed, smudged)) >= 0
+      }
+    }
+  }
 }
