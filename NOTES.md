@@ -1,11 +1,11 @@
 # Notes
 
 ## Open questions about the spec
-- **Should reopening a delivered case reopen its partner too?** The ticket names one case, but rule 2
-  keeps a pair in one stage. So both go back to waiting, and standard error names the partner.
-- **Should reopening a delivered pair reject it, as `cancel` does?** It doesn't, since the mistake may
-  have been the handover and not the match, and the two have to be matchable like any others. So if
-  the wrong bag was handed over, it's suggested for that claim again until a clerk runs `reject`.
+- **Should a torn printed tag's code stand in for digits?** The ticket only rules that out for a whole
+  one's. So `0074 KL 1234` still earns 50 against `0074991234`, though it conflicts with
+  `0074 KL 991234`. And `KL1234` still earns 25 against that tag, whichever way it's written.
+- **Is `6123` a true scrap of `0279 ?? 123456`, if the code was B6?** It's taken not to be, and conflicts,
+  since an unreadable code never stands in for a digit. It earns 25 against `0279 B6 123456`.
 
 ## Rules that must always hold
 1. No case ever vanishes. It's in at least one folder at every moment, even if the power fails.
@@ -26,6 +26,9 @@
 11. A pairing that I rejected stays rejected when either case is given a date.
 12. A case that I reopen has the same id and details as when it was last shown.
 13. Once I'm told that a case is waiting again, it can be matched like any other.
+14. Two whole, readable tags of one airline always conflict if their last six digits differ in two or
+    more places, whichever of the three ways each is written.
+15. A true scrap of a printed tag never counts against that printed tag.
 
 ## Other rules
 - A new case takes the number after the highest that any name in the desk's folders mentions, even a
@@ -64,6 +67,9 @@
 - An airline's code is two characters with at least one letter, as in `KL`, `B6` or `4U`. A digit
   that's torn from a code, as in `6123` from `B6123456`, is taken for one of the tag's ten.
 - A printed tag's code may be unreadable, as in `0074 ?? 123456`. Twelve digits aren't a printed tag.
+- A torn printed tag, such as `74 KL 1234`, only fits a whole one where their codes meet. One letter
+  among digits is taken for a misread digit, unless it makes that tag's code or a known airline's.
+- Two places that aren't both digits may be an unreadable code's, so `0279 ?6 1234` fits `0279 ?? 123456`.
 - Descriptions are compared by their words, with a few English synonyms. A final e after ch, sh, ss
   or x is ignored, since `axes` agrees with both `ax` and `axe`. So `luxe` agrees with `lux` too.
 - `list`, `suggest` and `due` leave out held cases, and warn on standard error that there are

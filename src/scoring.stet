@@ -167,6 +167,11 @@ fn is_whole(tag: [u8]) -> Bool {
   tag.size >= if has_code(tag) { code_size + serial_size } else { number_size }
 }
 
+// A code and six digits, as in KL123456.
+fn is_short_form(tag: [u8]) -> Bool {
+  tag.size == code_size + serial_size and has_code(tag) and has_no_letters(tag[code_size..])
+}
+
 // The ten digits of a tag that was copied as it's printed.
 fn without_code(tag: [u8]) -> List<u8>? {
   if tag.size != number_size + code_size { return none }
@@ -177,12 +182,86 @@ fn without_code(tag: [u8]) -> List<u8>? {
   if has_no_letters(number) { number } else { none }
 }
 
-// A printed tag is tried both with and without its code, on either side.
+// Whether the tag has no letters but for the two places from `at`, which may be off either end.
+fn has_letters_only_at(tag: [u8], at: Int) -> Bool {
+  every place in 0..tag.size { at <= place < at + code_size or not tag[place].is_letter() }
+}
+
+// Where a torn printed tag has a code with digits before it, as 74KL123 has at 2. The caller says
+// which codes count, since 79B6123 may show 9B or B6.
+fn torn_code_place(tag: [u8], counts: fn([u8]) -> Bool) -> Size? {
+  if tag.size >= number_size + code_size { return none }
+  for at in 1..=min(prefix_size, tag.size - code_size) {
+    rest = tag[at..]
+    is_shaped = rest.size <= code_size + serial_size and has_code(rest)
+    if is_shaped and has_letters_only_at(tag, at) and counts(rest[..code_size]) { return at }
+  }
+
+  none
+}
+
 fn tag_points(one: [u8], other: [u8]) -> Int {
-  var best = points_as_written(one, other)
-  if without_code(other) is some(number) { best = max(best, points_as_written(one, number)) }
-  if without_code(one) is some(number) { best = max(best, tag_points(number, other)) }
+  match (without_code(one), without_code(other)) {
+    (some(mine), some(theirs)) => max(fit_points(one, other), fit_points(mine, theirs))
+    (some(number), none) => points_against_printed(other, one, number)
+    (none, some(number)) => points_against_printed(one, other, number)
+    (none, none) => points_as_written(one, other)
+  }
+}
+
+// A whole printed tag is tried both with its code and as `number`, its ten digits.
+fn points_against_printed(tag: [u8], printed: [u8], number: [u8]) -> Int {
+  code = printed[prefix_size..][..code_size]
+  is_torn = is_torn_with_code(tag, code)
+  var best = if is_torn { tag_conflict_points } else { points_as_written(tag, number) }
+
+  if is_short_form(tag) and not is_torn {
+    // Against a tag that has no letters, a known airline's code is only scored as its number.
+    if has_no_letters(printed) and airline_number(tag[..code_size]) is not none { return best }
+    best = max(best, fit_points(tag.last_items(serial_size), printed.last_items(serial_size)))
+  }
+
+  // As against ten digits, a tag of the short form's size earns nothing for its code.
+  skipped = if has_code(tag) and tag.size == code_size + serial_size { code_size } else { 0 }
+  spare = printed.size - tag.size
+  for shift in min(spare, 0)..=max(spare, 0) {
+    at = prefix_size - shift
+    if is_torn and not has_letters_only_at(tag, at) { continue }
+    if has_digit_for_code(tag, at, code) { continue }
+    best = max(best, fit_points(tag[max(-shift, skipped)..], printed[max(shift + skipped, 0)..]))
+  }
+
   best
+}
+
+// Whether this is a torn printed tag, which only fits another where their codes meet. One letter
+// among digits needn't be a code, since it may be a misread digit. And unless the other tag's code
+// is B6, 9B612345 may be airline 9B's short form.
+fn is_torn_with_code(tag: [u8], other_code: [u8]) -> Bool {
+  place = torn_code_place(tag, shown => {
+    is_clear = airline_number(shown) is not none or not shown.any(byte => byte.is_digit())
+    shown == other_code or (is_clear and not is_short_form(tag))
+  })
+
+  place is not none
+}
+
+// Whether a printed tag's code would stand in for one of this tag's digits, if it were at `at`.
+fn has_digit_for_code(tag: [u8], at: Int, code: [u8]) -> Bool {
+  for place, theirs in code {
+    mine = tag.get(at + place) else continue
+    if not mine.is_digit() or theirs.is_digit() { continue }
+
+    // The digit may be half of a code, as in B6 or ?6 for ??, or in a misread K1 for KL.
+    other_place = code_size - 1 - place
+    beside = tag.get(at + other_place) else return true
+    may_be_code = beside.is_letter() or (beside == '?' and theirs == '?')
+    if not may_be_code or code[other_place].is_digit() or not has_letters_only_at(tag, at) {
+      return true
+    }
+  }
+
+  false
 }
 
 fn points_as_written(one: [u8], other: [u8]) -> Int {

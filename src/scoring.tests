@@ -77,6 +77,12 @@ test "a printed tag keeps the points that it earns with its code" {
   expect typed_points("0074 KL 123456", "XQ123456") == 45
 }
 
+test "another airline's printed tag earns a short form its six digits, if the code can be read" {
+  printed = each("0117 SK 123456", "0099 4U 123456")
+  expect typed_points(printed, each("KL123456", "B6123456")) == 45
+  expect typed_points("0117 ?? 123456", "KL123456") == -25
+}
+
 test "only four digits, a code and six digits are tried without the code" {
   other = each("007499123456", "0074 KL 12345", "0074 KL 1234567", "0074 KL 12345A")
   expect typed_points(other, "0074123456") == -25
