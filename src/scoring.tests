@@ -101,6 +101,18 @@ test "a torn printed tag conflicts with a different one, and agrees with its own
   expect typed_points(each("0074 KL 1234", "0074 ?? 1234"), "0074 KL 123456") == 50
 }
 
+test "a torn printed tag agrees with its own short form" {
+  expect typed_points(each("0074 KL 12345", "KL 12345"), "KL123456") == 45
+  expect typed_points(each("0279 B6 12345", "9 B6 12345"), "B6123456") == 45
+  expect typed_points("0074 KL 99999", "KL123456") == -25
+}
+
+test "a torn printed tag isn't tried without its code, or its digits without another code" {
+  expect typed_points("74 KL 1234", "0074123456") == -25
+  expect typed_points("741234", "0074123456") == 45
+  expect typed_points(each("0117 SK 12345", "0074 K? 12345"), "KL123456") == -25
+}
+
 test "a digit that's misread as a letter isn't a code, and a code may be misread too" {
   expect typed_points(each("0074I23456", "O074123456", "0074 K1 1234"), "0074 KL 123456") == 50
   expect typed_points("12A456", each("0074 KL 123456", "0074 ?? 123456")) == 35
