@@ -515,3 +515,37 @@ test "a true scrap of a printed tag never counts against it" (
     }
   }
 }
+
+test "a true scrap of a printed tag that shows the code never counts against its short form" (
+  drawn: [Digit; 10],
+  smudged: Place,
+) {
+  code = each("KL", "AA", "B6", "XQ", "U2", "4U")
+  digits = issued_by(code, drawn)
+  printed = details.tag_characters(written(digits, code, :printed, smudged))
+  short = written(digits, code, :short, 10)
+  for from in 0..=4 {
+    for to in 6..=12 {
+      // The code counts too, so four of the six digits are as good as a whole serial number.
+      least = if to >= 10 and smudged < 4 { 45 } else { 0 }
+      expect written_points(printed[from..to], short) >= least
+    }
+  }
+}
+
+test "the digits before a torn tag's code don't count against a short form with that code" (
+  digits: [Digit; 10],
+  smudged: Place,
+) {
+  code = each("KL", "AA", "B6", "XQ", "U2", "4U")
+  printed = details.tag_characters(written(digits, code, :printed, smudged))
+  for other in look_alikes(digits) {
+    short = written(other, code, :short, 10)
+    for to in 6..=12 {
+      expected = written_points(printed[4..to], short)
+      for from in (if to == 12 { 1 } else { 0 })..4 {
+        expect written_points(printed[from..to], short) == expected
+      }
+    }
+  }
+}
