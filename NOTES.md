@@ -28,7 +28,8 @@
 13. Once I'm told that a case is waiting again, it can be matched like any other.
 14. Two whole, readable tags of one airline always conflict if their last six digits differ in two or
     more places, whichever of the three ways each is written.
-15. A true scrap of a printed tag never counts against that printed tag.
+15. A true scrap of a printed tag never counts against that printed tag, nor against its short form
+    if the scrap shows the whole code.
 
 ## Other rules
 - A new case takes the number after the highest that any name in the desk's folders mentions, even a

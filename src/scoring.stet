@@ -205,8 +205,15 @@ fn tag_points(one: [u8], other: [u8]) -> Int {
     (some(mine), some(theirs)) => max(fit_points(one, other), fit_points(mine, theirs))
     (some(number), none) => points_against_printed(other, one, number)
     (none, some(number)) => points_against_printed(one, other, number)
-    (none, none) => points_as_written(one, other)
+    (none, none) => points_as_written(from_shared_code(one, other), from_shared_code(other, one))
   }
+}
+
+// A torn printed tag without the digits before its code, if `other` is a short form with that code.
+fn from_shared_code(tag: [u8], other: [u8]) -> [u8] {
+  if not is_short_form(other) { return tag }
+  at = torn_code_place(tag, shown => shown == other[..code_size]) else return tag
+  tag[at..]
 }
 
 // A whole printed tag is tried both with its code and as `number`, its ten digits.

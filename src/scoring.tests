@@ -56,7 +56,6 @@ test "a known airline's code stands for its number" {
 test "other codes, scraps with a code and tags with letters aren't looked up" {
   expect tag_points(each("987", "074"), each("XQ123456", "K?123456", "KL12", "KL12345A")) == 0
   expect tag_points("0117123456", "XQ123456") == 45
-  expect tag_points("74KL123456", "KL123456") == 45
   expect tag_points("17SK123456", "KL123456") == 45
 }
 
@@ -104,6 +103,7 @@ test "a torn printed tag conflicts with a different one, and agrees with its own
 test "a torn printed tag agrees with its own short form" {
   expect typed_points(each("0074 KL 12345", "KL 12345"), "KL123456") == 45
   expect typed_points(each("0279 B6 12345", "9 B6 12345"), "B6123456") == 45
+  expect typed_points("74 KL 123456", "KL123456") == 50
   expect typed_points("0074 KL 99999", "KL123456") == -25
 }
 
