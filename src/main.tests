@@ -1070,6 +1070,21 @@ test "a score of 35 keeps a bag, and 34 doesn't" with scenarios {
   })
 }
 
+test "a word in place of a tag is shown as typed, and neither loses a bag nor keeps one"
+    with scenarios {
+  with_desk(() => {
+    for command in ["found pram --tag Un-known", "claim pram --tag KL123456"] {
+      _ = bags("{command} --route LIS-AMS --date 2026-10-11")
+    }
+
+    _ = bags("found cot --tag unknown --date 2026-10-11")
+    _ = bags("claim skis --tag unknown")
+    expect bags("sweep") == "B2 is withdrawn\n"
+    expect suggested("") == "C1 B1"
+    expect bags("show B1").contains("tag          Un-known\n")
+  })
+}
+
 test "what's due leaves out held cases, and warns" with scenarios {
   with_desk(() => {
     for command in ["found pram", "claim skis"] { _ = bags("{command} --date 2026-01-09") }
