@@ -549,3 +549,20 @@ test "the digits before a torn tag's code don't count against a short form with 
     }
   }
 }
+
+type Letter = u8 where it.is_letter() or it == ' ' or it == '-'
+
+test "a tag of only letters, spaces and dashes scores as no tag does" (
+  letters: List<Letter>,
+  case: Details,
+  other: Details,
+  digits: [Digit; 10],
+) {
+  word = letters.map(letter => "{Char(letter)}").join("")
+  tags = [other.tag, word, "{word}1"] + Form.all.map(form => written(digits, "KL", form, 10))
+  for tag in tags {
+    theirs = Clues.of(Details { ..other, tag })
+    scored = score(Clues.of(Details { ..case, tag: word }), theirs)
+    expect scored.tag == 0 and scored == score(Clues.of(Details { ..case, tag: "" }), theirs)
+  }
+}
