@@ -52,6 +52,8 @@
   either side. A note, a date, capitals, spacing and punctuation don't count. Joining or splitting a
   word does, as from `hard-shell` to `hardshell` or from `child's` to `childs`. Details that are
   changed back are rejected again.
+- A word in place of a tag scores as no tag, but still counts as a detail. So clearing it brings a
+  rejected pairing back.
 - A clerk may match a rejected pair by hand, with `--anyway`.
 - `handover` doesn't need a `dispatch` first, since an owner may collect at the desk.
 - Only `reopen` moves a delivered or withdrawn case. A matched or dispatched one has to be cancelled

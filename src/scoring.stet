@@ -106,8 +106,12 @@ pub fn Clues.of(case: Details) -> Clues {
     if not filler_words.has(root) { words.add(usual_word(root)) }
   }
 
+  // A word such as "unknown" says nothing of the tag.
+  tag = details.tag_characters(case.tag)
+  is_word = tag.bytes.all(byte => byte.is_letter())
+
   Clues {
-    tag: details.tag_characters(case.tag),
+    tag: if is_word { "" } else { tag },
     route,
     words,
     side: case.id.side,
