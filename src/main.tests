@@ -83,6 +83,41 @@ test "bad details are refused" with scenarios {
   })
 }
 
+test "an option that's given twice is refused, even with the same value" with scenarios {
+  details = [
+    ("--tag", "--tag KL123456 --tag KL654321"),
+    ("--tag", "--tag=456 --note shelf --tag 456"),
+    ("--route", "--route OSL --route ''"),
+    ("--date", "--date today --date today"),
+    ("--note", "--note Ana --note 555"),
+  ]
+  var lines: List<(Text, Text)> = [
+    ("--id", "found cot --id B3 --id B3"),
+    ("--id", "claim cot --id C3 --id C4"),
+    ("--description", "amend B1 --description cot --description cot"),
+    ("--top", "suggest --top 1 --top 1"),
+    ("--anyway", "match B1 C1 --anyway --anyway"),
+    ("--on", "due --on today --on today"),
+    ("--on", "sweep --on 2026-01-01 --on today"),
+    ("--desk", "--desk other --desk desk withdraw B1"),
+    ("--desk", "--desk desk withdraw B1 --desk desk"),
+  ]
+  for command in ["found cot", "claim 'two suitcases'", "amend B1"] {
+    for (option, words) in details { lines.push((option, "{command} {words}")) }
+  }
+
+  with_desk(() => {
+    for command in ["found pram --date 2026-01-01", "claim skis"] { _ = bags(command) }
+    before = bags("list") + bags("show B1")
+    for (option, line) in lines {
+      expect run_command(line)
+        == CommandResult { exit_code: 2, stderr: "bags: {option} was given twice (see --help)\n" }
+
+      expect bags("list") + bags("show B1") == before
+    }
+  })
+}
+
 test "a pasted tag or route is refused" with scenarios {
   command = each("found pram", "claim pram", "amend B1")
   (option, value) = each(("--tag", "1".repeat(100_000)), ("--route", "OSL-".repeat(25_000)))
