@@ -210,8 +210,19 @@ fn report(exit: Exit, message: Str) -> u8 {
   io.report(exit.code, "bags: {system.unquoted_line(message)}")
 }
 
+fn read_options() -> Options {
+  options = cli.read<Options>("bags", reject_repeats: true)
+
+  // That lets a flag be repeated, and --anyway is our only one.
+  if options.command is :confirm(_, _, _) and Env.args().count(word => word == "--anyway") > 1 {
+    fail cli.invalid("bags", "--anyway was given twice")
+  }
+
+  options
+}
+
 fn main() -> u8 {
-  options = cli.read<Options>("bags") catch e { return cli.report(e) }
+  options = read_options() catch e { return cli.report(e) }
   outcome = run(options.desk?.path() else "desk", options.command) catch e {
     match e {
       NotADesk(missing) => failure(:no_desk, "{missing.path} is missing. `bags init` makes a desk")
