@@ -1489,6 +1489,23 @@ test "a rejected pairing comes back only while its details differ" with scenario
   })
 }
 
+test "retyping a symbol doesn't bring a rejected pairing back" with scenarios {
+  (typed, retyped) = each(
+    ("child´s car seat", "child's car seat"),
+    ("Samsonite™ case", "Samsonite case"),
+    ("Samsonite case", "Samsonite™ case"),
+  )
+  with_desk(() => {
+    for command in ["found", "claim"] { _ = bags("{command} \"{typed}\"") }
+    _ = bags(each("reject B1 C1", "match B1 C1"))
+    _ = bags("cancel B1 C1")
+    for id in ["B1", "C1"] {
+      _ = bags("amend {id} --description \"{retyped}\"")
+      expect suggested("") == ""
+    }
+  })
+}
+
 test "a new note leaves the other details, and so the rejection, as they were" with scenarios {
   with_desk(() => {
     for command in ["found stroller", "claim pushchair"] {

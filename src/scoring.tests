@@ -188,6 +188,12 @@ test "an apostrophe doesn't make a word for two descriptions to share" {
   expect score(pram, clues(each("childs pram", "child pram"))).description == 30
 }
 
+test "a symbol doesn't hide a word, or count as one" {
+  expect word_points(each("Samsonite™", "Samsonite®"), "Samsonite") == 30
+  expect word_points("child´s seat", "child's seat") == 30
+  expect word_points("red ❤️", "blue ☀️") == 0
+}
+
 test "a score is the same from both sides, and at most 100" (one: Details, other: Details) {
   forward = score(Clues.of(one), Clues.of(other))
   expect forward == score(Clues.of(other), Clues.of(one))
