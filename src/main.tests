@@ -1506,6 +1506,92 @@ test "retyping a symbol doesn't bring a rejected pairing back" with scenarios {
   })
 }
 
+// The program wrote these while a symbol could still be a word, or part of one. Each row has a
+// bag's description, and the name of its rejection with C1.
+const older_symbols: List<(Text, Text)> = [
+  ("child´s car seat", "B1+C1.53c433129c1f937d.879d1ba350ae50b2"),
+  ("™", "B2+C1.1fe59738f4045854.879d1ba350ae50b2"),
+  ("❤️", "B3+C1.df8c3ab9102a8c12.879d1ba350ae50b2"),
+  ("car seat", "B4+C1.1150ed3b9f490b74.879d1ba350ae50b2"),
+]
+
+fn link(from: Str, to: Str) {
+  main_host().run_function(() => {
+    file_details.make_hard_link_in(io.Folder.open_to_edit("desk"), from, to)
+  })
+}
+
+fn with_older_symbols(scene: fn()) {
+  with_desk(() => {
+    write_file("desk/claimed/C1", `{"id": "C1", "description": "Britax™ car seat"}`)
+    for (description, name) in older_symbols {
+      id = name[..2]
+      write_file("desk/found/{id}", "\{\"id\": \"{id}\", \"description\": \"{description}\"}")
+      link("found/{id}", "rejected/{name}")
+    }
+
+    scene()
+  })
+}
+
+test "an older desk with symbols still opens, and keeps its rejections" with scenarios {
+  with_older_symbols(() => {
+    expect bags("recover") == "5 cases in order, 0 problems\n"
+    for id in ["B1", "B2", "B3", "B4"] {
+      _ = bags("amend {id} --note shelf --date 2026-01-01")
+      expect suggested(id) == ""
+      expect run_command("match {id} C1")
+        == refused("{id} and C1 were rejected. If that was a mistake, add --anyway")
+    }
+
+    _ = bags("amend C1 --description 'BRITAX™, car seat'")
+    expect suggested("") == ""
+    _ = bags("amend B4 --description 'red car seat'")
+    expect suggested("") == "C1 B4"
+  })
+}
+
+test "a pairing that an older version rejected doesn't keep a bag" with scenarios {
+  with_desk(() => {
+    for command in ["found", "claim"] {
+      _ = bags("{command} Samsonite™ --tag KL123456 --date 2026-10-11")
+    }
+
+    expect actions("") == "B1 90 check C1, C1 90 compensate"
+    link("found/B1", "rejected/B1+C1.d603c56decf9be5e.d603c56decf9be5e")
+    expect bags("sweep") == "B1 is withdrawn\n"
+  })
+}
+
+test "a cancellation that an older version began is finished, whatever its symbols" with scenarios {
+  with_older_symbols(() => {
+    link("found/B1", "cancelling/B1+C1")
+    main_host().run_function(() => io.rename("desk/claimed/C1", "desk/cancelling/C1+B1"))
+    expect bags("recover")
+      == "finished the cancellation of B1 and C1\n5 cases in order, 0 problems\n"
+    expect suggested("") == ""
+  })
+}
+
+test "a pairing that's rejected again outlasts the retyping of its symbols" with scenarios {
+  with_older_symbols(() => {
+    _ = bags("reject B1 C1")
+    _ = bags("amend B1 --description \"child's car seat\"")
+    _ = bags("amend C1 --description 'Britax car seat'")
+    expect suggested("B1") == ""
+  })
+}
+
+test "a description that's typed with only symbols has no word" with scenarios {
+  (command, symbol) = (each("found", "claim", "amend B1 --description"), each("®", "™", "´", "❤️"))
+  with_desk(() => {
+    _ = bags("found pram")
+    result = run_command("{command} {symbol}")
+    expect result.exit_code == 2 and result.stderr.contains("needs at least one word")
+    expect bags("list") == "B1  found        pram\n"
+  })
+}
+
 test "a new note leaves the other details, and so the rejection, as they were" with scenarios {
   with_desk(() => {
     for command in ["found stroller", "claim pushchair"] {
