@@ -42,6 +42,7 @@
   back, and a case isn't due on a day before its own date.
 - `--id` takes a filing for a repeat only if the date is the same too. So one with `--date today` is
   refused if it's repeated on the next day.
+- `--help` prints the help, even if it's given twice.
 - An empty `--on` exits with 2. So does a command that needs today's date, if the machine doesn't
   know its time zone. Other commands don't look at the zone.
 - `list` keeps the date's column when it's empty, as it does the tag's and the route's.
@@ -49,9 +50,14 @@
   for two that are matched or dispatched.
 - `cancel` takes a pair apart, and counts as rejecting it. `withdraw` closes a waiting claim or bag.
 - A rejected pairing comes back when the tag, the route or the words of the description change, on
-  either side. A note, a date, capitals, spacing and punctuation don't count. Joining or splitting a
-  word does, as from `hard-shell` to `hardshell` or from `child's` to `childs`. Details that are
-  changed back are rejected again.
+  either side. A note, a date, capitals, spacing, punctuation and symbols don't count. Joining or
+  splitting a word does, as from `hard-shell` to `hardshell` or from `child's` to `childs`. Details
+  that are changed back are rejected again.
+- A rejection that an older version saved may end when a symbol such as `™` or `´` is retyped. Running
+  `reject` again makes it last. So that those rejections hold, a pairing also stays rejected if
+  `SamsoniteTM` is retyped as `Samsonite™`.
+- A symbol is what Unicode calls one, or a whole emoji, including `1️⃣`. A typed description needs a
+  word besides, but one that was saved as only `™` still opens, and earns nothing for its words.
 - A word in place of a tag scores as no tag, but still counts as a detail. So clearing it brings a
   rejected pairing back.
 - A clerk may match a rejected pair by hand, with `--anyway`.

@@ -19,8 +19,12 @@ const max_typed_size = 60
 type TypedTag = Tag where it.size <= max_typed_size, "takes at most 60 characters"
 type TypedRoute = Route where it.size <= max_typed_size, "takes at most 60 characters"
 
+// A saved description may be only a symbol that used to count as a word, but a typed one may not.
+type TypedDescription = Description
+  where not details.plain_words(it).is_empty(), "needs at least one word"
+
 pub data NewCase {
-  description: Description,  // colour, make, kind and marks
+  description: TypedDescription,  // colour, make, kind and marks
   tag: TypedTag = "",  // as much of the tag as is known, with ? for an unreadable character
   route: TypedRoute = "",  // the airports that are known, in order, such as LIS-AMS-OSL
   date: TypedDate?,  // the day it was found or the passenger landed, as YYYY-MM-DD or today
@@ -48,7 +52,7 @@ pub fn file(edit desk: Desk, side: Side, new: NewCase) -> Text {
 }
 
 pub data Changes {
-  description: Description?,
+  description: TypedDescription?,
   tag: TypedTag?,  // an empty one clears it, as with the route, the date and the note
   route: TypedRoute?,
   date: TypedDate?,  // YYYY-MM-DD or today
@@ -226,7 +230,7 @@ pub fn confirm(edit desk: Desk, one: Id, other: Id, is_rejection_ignored: Bool) 
 }
 
 fn is_rejected(desk: Desk, pair: Pair) -> Bool {
-  is_in(desk, :pair(pair), :waiting) and desk.rejected.has(desk.pairing(pair, :waiting, :waiting))
+  is_in(desk, :pair(pair), :waiting) and desk.is_rejected(pair, :waiting, :waiting)
 }
 
 pub fn hand_over(edit desk: Desk, one: Id, other: Id, stage: Stage) -> Text {

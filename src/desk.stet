@@ -235,8 +235,8 @@ pub fn Desk.amend(self, new: Details) {
   @top.save(@find(new.id).path(), new.encode())
 }
 
-// The pairing of these two cases as they are now, read from their files in these stages.
-pub fn Desk.pairing(self, pair: Pair, bag_stage: Stage, claim_stage: Stage) -> Pairing {
+// The pairing of these two cases as they are now, read from their files in this stage.
+fn Desk.pairing(self, pair: Pair, stage: Stage) -> Pairing {
   claim if succeeds { result.pair == pair }
   claim if succeeds {
     any Desk.read(_, _) returned bag {
@@ -249,9 +249,20 @@ pub fn Desk.pairing(self, pair: Pair, bag_stage: Stage, claim_stage: Stage) -> P
     }
   }
 
+  bag = @read(Cases.pair(pair).link(:bag, stage))
+  claimed = @read(Cases.pair(pair).link(:claim, stage))
+  Pairing.of(Version.of(bag), Version.of(claimed))
+}
+
+// Whether these two are rejected as they are now, read from their files in these stages.
+pub fn Desk.is_rejected(self, pair: Pair, bag_stage: Stage, claim_stage: Stage) -> Bool {
+  claim if succeeds and result {
+    is_rejected_as_read(@rejected, pair) and @has_rejection(pair)
+  }
+
   bag = @read(Cases.pair(pair).link(:bag, bag_stage))
   claimed = @read(Cases.pair(pair).link(:claim, claim_stage))
-  Pairing.of(Version.of(bag), Version.of(claimed))
+  pairings.is_rejected(@rejected, Version.of(bag), Version.of(claimed))
 }
 
 // Whether these two have been rejected, with any details.
@@ -266,13 +277,13 @@ pub fn Desk.reject(edit self, pair: Pair, stage: Stage) {
 
   claim if succeeds { @has_rejection(pair) }
   claim if succeeds {
-    last Desk.pairing(_, pair, stage, stage) returned current
+    last Desk.pairing(_, pair, stage) returned current
       and @rejected.has(current)
       and ((old @rejected).has(current)
         or Desk.link(_, _, rejected_folder, current.path()) returned _)
   }
 
-  pairing = @pairing(pair, stage, stage)
+  pairing = @pairing(pair, stage)
   if @rejected.has(pairing) { return }
   @link(Cases.pair(pair).link(:bag, stage).path(), rejected_folder, pairing.path())
   @rejected.add(pairing)

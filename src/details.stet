@@ -16,6 +16,8 @@ pub type Route = Text
     "takes three-letter airport codes, such as LIS-AMS-OSL"
 
 pub type Line = Text where is_one_line(it), "has to be one line, with no control characters"
+
+// A case that was saved with only a symbol such as ™ still has to open.
 pub type Description = Line where not words(it).is_empty(), "needs at least one word"
 
 pub data Details {
@@ -42,13 +44,34 @@ pub fn airports(route: Str) -> List<Text> {
     .map(code => code.upper_ascii())
 }
 
-// The words in order, without capitals or punctuation.
+// The words in order, without capitals or punctuation. Some symbols count as words here, so compare
+// descriptions by `plain_words`. Saved cases and rejections depend on this, so it mustn't change.
 pub fn words(description: Str) -> List<Text> {
   folded = unicode.nfc(unicode.fold_full(unicode.nfkc(description)))
   unicode
     .split_where(folded, char => char.is_space() or unicode.is_punctuation_or_symbol(char))
     .filter(word => not word.is_empty())
     .map(word => copy word)
+}
+
+// The words, where each symbol only sets them apart. The symbols go first, since normalizing would
+// turn ™ into letters and ´ into an accent.
+pub fn plain_words(description: Str) -> List<Text> {
+  var plain = ""
+  for grapheme in unicode.graphemes(description) {
+    // These two kinds of emoji are built on a letter and on a digit.
+    is_emoji = grapheme.starts_with("ℹ") or grapheme.ends_with("\u{20e3}")
+
+    // What's joined to a symbol goes with it, such as the U+FE0F that ends many emoji.
+    (before, symbol) = unicode.split_prefix_where(grapheme, char => {
+      not is_emoji and not unicode.is_punctuation_or_symbol(char)
+    })
+
+    plain.add(before)
+    if not symbol.is_empty() { plain.add(" ") }
+  }
+
+  words(plain)
 }
 
 pub fn Details.encode(self) -> Text { json.pretty(json.encode(self)) + "\n" }

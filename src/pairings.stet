@@ -8,17 +8,27 @@ import ./links { Id, Link, Pair }
 
 pub const rejected_folder = "rejected"
 
-// One case, as its details were at some time.
-pub data Version { id: Id, digest: u64 }
+// One case, as its details were at some time. `older_digest` is the one that older versions of
+// this program saved, which only differs if the description has a symbol such as ™.
+pub data Version { id: Id, digest: u64, older_digest: u64 }
 
 // Digests are saved in names, so a change to this would bring every rejected pairing back.
-pub fn Version.of(case: Details) -> Version {
+fn digest_of(case: Details, words: [Text]) -> u64 {
   tag = details.tag_characters(case.tag)
   route = details.airports(case.route).join(" ")
-  words = details.words(case.description).join(" ")
-  hash = sha256.sha256("{tag}\n{route}\n{words}")
-  Version { id: case.id, digest: hash.be64(0) else panic("a hash has 32 bytes") }
+  hash = sha256.sha256("{tag}\n{route}\n{words.join(" ")}")
+  hash.be64(0) else panic("a hash has 32 bytes")
 }
+
+pub fn Version.of(case: Details) -> Version {
+  Version {
+    id: case.id,
+    digest: digest_of(case, details.plain_words(case.description)),
+    older_digest: digest_of(case, details.words(case.description)),
+  }
+}
+
+fn Version.older(self) -> Version { Version { ..self, digest: @older_digest } }
 
 pub data Pairing { pair: Pair, bag_digest: u64, claim_digest: u64 }
 
@@ -39,6 +49,22 @@ pub proof fn a_pairing_is_the_same_from_both_sides(one: Version, other: Version)
   require one.id.side != other.id.side
 
   claim Pairing.of(one, other) == Pairing.of(other, one)
+}
+
+// The pairing names this case, with one of its two digests.
+spec fn Pairing.is_of(self, case: Version) -> Bool {
+  saved = if case.id.side is :bag { @bag_digest } else { @claim_digest }
+  @pair.id(case.id.side) == case.id and (saved == case.digest or saved == case.older_digest)
+}
+
+// Whether these two were rejected with these details, by this version of the program or an older.
+pub fn is_rejected(rejected: Set<Pairing>, one: Version, other: Version) -> Bool {
+  claim result == any saved in rejected { saved.is_of(one) and saved.is_of(other) }
+
+  rejected.has(Pairing.of(one, other))
+    or rejected.has(Pairing.of(one.older(), other))
+    or rejected.has(Pairing.of(one, other.older()))
+    or rejected.has(Pairing.of(one.older(), other.older()))
 }
 
 pub proof fn only_the_tag_route_and_description_count(was: Details, now: Details) {

@@ -28,7 +28,7 @@ fn rank(
 
   claim every found in result {
     found.partner < others.size
-      and not rejected.has(Pairing.of(case.version, others[found.partner].version))
+      and not pairings.is_rejected(rejected, case.version, others[found.partner].version)
   }
 
   var best = List<Suggestion>()
@@ -36,7 +36,7 @@ fn rank(
     score = scoring.score(case.clues, other.clues)
     place = best.partition_point(found => found.score.total() >= score.total())
     if score.total() <= 0 or place >= top { continue }
-    if rejected.has(Pairing.of(case.version, other.version)) { continue }
+    if pairings.is_rejected(rejected, case.version, other.version) { continue }
     best.insert(place, Suggestion { partner, score })
     best.truncate(top)
   }

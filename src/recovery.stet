@@ -115,11 +115,11 @@ fn Desk.repair(edit self, group: Group, cases: Cases, pattern: Pattern) {
   // A cancellation links its rejection before either case, so no kill leaves these links. To finish
   // it would have the two suggested again.
   if pattern.is_returning() and cases is :pair(pair) {
-    pairing = @pairing(pair, :waiting, :cancelling) catch Unreadable(file) {
+    is_rejected = @is_rejected(pair, :waiting, :cancelling) catch Unreadable(file) {
       return @keep_for_supervisor(group, "{file}")
     }
 
-    if not @rejected.has(pairing) {
+    if not is_rejected {
       return @keep_for_supervisor(group, "the cancellation's rejection is missing")
     }
   }
@@ -138,11 +138,9 @@ fn Desk.repair(edit self, group: Group, cases: Cases, pattern: Pattern) {
 spec fn is_rejected_as_read(rejected: Set<Pairing>, pair: Pair) -> Bool {
   any Desk.read(_, _) returned bag {
     any Desk.read(_, _) returned claimed {
-      bag.id == pair.id(:bag) and claimed.id == pair.id(:claim) and rejected.has(Pairing {
-        pair,
-        bag_digest: Version.of(bag).digest,
-        claim_digest: Version.of(claimed).digest,
-      })
+      bag.id == pair.id(:bag)
+        and claimed.id == pair.id(:claim)
+        and pairings.is_rejected(rejected, Version.of(bag), Version.of(claimed))
     }
   }
 }
