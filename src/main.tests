@@ -928,6 +928,52 @@ test "an older desk gets the new scores, and keeps its rejections and its long t
   })
 }
 
+test "a desk with wrong, torn and unknown tags is ranked and swept" with scenarios {
+  flown = "--route LIS-AMS --date 2026-09-01"
+  with_desk(() => {
+    for command in [
+      "found 'black suitcase' --tag '0074 KL 991234'",
+      "found 'black suitcase' --tag '0074 KL 123456'",
+      "found 'black suitcase' --tag 0074991234",
+      "found 'black suitcase' --tag KL991234",
+      "found 'black suitcase' --tag 007499",
+      "found 'black suitcase' --tag '0074 ?? 1234'",
+      "found 'green duffel' --tag '0074 KL 55578' {flown}",
+      "found 'green duffel' --tag unknown {flown}",
+      "found 'green duffel' --tag '0074 KL 99999' {flown}",
+      "found 'child´s Britax™ car seat'",
+      "claim 'black suitcase' --tag '0074 KL 123456'",
+      "claim 'green duffel' --tag KL555786 {flown}",
+      "claim 'car seat' --tag unknown",
+    ] {
+      _ = bags(command)
+    }
+
+    expect bags("suggest C1 --top 9") == """
+      for  try  score  tag  route  words  date  description
+      C1   B2      80   50      0     30     0  black suitcase
+      C1   B6      80   50      0     30     0  black suitcase
+      C1   B1       5  -25      0     30     0  black suitcase
+      C1   B3       5  -25      0     30     0  black suitcase
+      C1   B4       5  -25      0     30     0  black suitcase
+      C1   B5       5  -25      0     30     0  black suitcase
+
+      """
+    expect bags("suggest C2 --top 9") == """
+      for  try  score  tag  route  words  date  description
+      C2   B7      95   45     20     30     0  green duffel
+      C2   B8      50    0     20     30     0  green duffel
+      C2   B9      25  -25     20     30     0  green duffel
+
+      """
+    expect bags("sweep --on 2027-01-05") == "B9 is withdrawn\n"
+
+    _ = bags("reject B10 C3")
+    expect bags("amend B10 --description \"child's Britax car seat\"") == "B10 is amended\n"
+    expect bags("suggest C3") == "no suggestions\n"
+  })
+}
+
 // Each row has a file's path, its tag, its route, its description and its date.
 const dated_desk: List<(Text, Text, Text, Text, Text)> = [
   ("claimed/C1", "KL123456", "LIS-AMS-OSL", "black suitcase", "2026-12-20"),
