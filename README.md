@@ -38,11 +38,16 @@ or the folder after `--desk`. It needs one file system with hard links and `floc
 separate accounts need write access to each other's files, as from a shared group and `umask 002`.
 
 A score is up to 50 for the tag, 20 for the route and 30 for the description. A tag may be any scrap,
-with `?` for a character that can't be read. Tags that conflict cost 25.
+with `?` for a character that can't be read. Tags that conflict cost 25. A tag that has
+only letters, such as `unknown`, scores as no tag does.
+
+**File one claim for each bag,** even if a passenger lost several, since a claim has one tag and is
+paired with one bag. A command that's given the same option twice is refused.
 
 A whole tag is ten digits, as in `0074123456`, or an airline's code and the last six, as in
 `KL123456`, or both, as it's printed: `0074 KL 123456`. A printed tag of any airline is tried with
-and without its code, and the better score counts. The desk knows these airlines' numbers:
+and without its code, and the better score counts. Its code never stands in for digits, even if it's
+unreadable, so `0074 ?? 123456` conflicts with `0074991234`. The desk knows these airlines' numbers:
 
     AA 001   AC 014   AF 057   AY 105   B6 279   BA 125   DL 006   DY 328   EK 176   IB 075
     KL 074   LH 220   LX 724   OS 257   QR 157   SK 117   SQ 618   TK 235   TP 047   UA 016
@@ -51,13 +56,18 @@ So against a tag that has no letters, `KL123456` is scored as `?074123456`. Any 
 stands for four unknown digits: `XQ123456` earns 45 against any ten digits that end in 123456, and
 no scrap of up to four digits conflicts with it. A scrap with a code, such as `KL12`, isn't looked up.
 
+Against a short form with the same code, a torn printed tag is scored from its code on. So
+`0074 KL 12345` earns 45 against `KL123456`, as `KL 12345` does.
+
 Printed tags have two limits. Another airline's, such as `0117 SK 123456`, earns 45 against
 `KL123456`, though `0117123456` conflicts with it. And only a whole one is tried without its code, so
 the torn `74 KL 1234` conflicts with `0074123456`, though `741234` earns 45.
 
 Descriptions are taken to be English, with words set apart, so text without spaces is one word. A
 plural in s agrees with a singular of three letters or more, and one in es agrees with its singular
-after ch, sh, ss or x. Other plurals, such as `knives` or `buses`, aren't known.
+after ch, sh, ss or x. Other plurals, such as `knives` or `buses`, aren't known. A symbol, such as
+`™`, `´` or an emoji, only sets words apart, so retyping one doesn't bring a rejected pairing back.
+An older version of this program may miss a new rejection of a case that has one.
 
 A `--tag` or a `--route` takes up to 60 characters, as typed. A case that was saved with a longer one
 keeps it until it's amended, and `list` pads every row to it until then. Descriptions and notes
@@ -182,7 +192,8 @@ rule below, these parts are only tested:
 - A cancelled pair is rejected, with the details that it has then, before either case is waiting
   again. That goes for a cancellation that recovery finishes too.
 - `suggest` leaves out every pairing that was rejected with the details that it has now, whether it
-  starts from the bag or from the claim.
+  starts from the bag or from the claim. That a description with symbols still has the digest that an
+  older version saved is only tested.
 - Amending only a note or a date leaves the other details alone, so a rejection stands. Which other
   edits bring a pairing back is only tested.
 
@@ -236,7 +247,10 @@ a step of a move, link a rejection, or remove what looks like a killed save's dr
   with a copy in place of a link and with a damaged file, and a pair's with one link more or less.
 - The scores, with true and wrong scraps against each known airline's tags, all three ways to write a
   tag, and the plurals of short words. The order of suggestions.
-- A desk that an older version wrote still opens, and keeps its rejections.
+- One airline's whole tags conflict if two of their last six digits differ. A true scrap of a printed
+  tag never counts against it, nor against its short form if the scrap shows the code.
+- Every Unicode symbol in a description, and each option given twice.
+- A desk that an older version wrote still opens, keeps its rejections and finishes a cancellation.
 - Size. With 15,000 bags and 15,000 claims waiting and 200,000 pairs delivered, a move took 0.4 s.
   Ranking every claim took 37 s, and so did `due` with every bag over 90 days old, most of it with
   the desk unlocked. With 15,000 more bags to withdraw, a sweep took 75 s, all of it locked.
