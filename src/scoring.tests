@@ -107,7 +107,7 @@ test "a torn printed tag agrees with its own short form" {
   expect typed_points("0074 KL 99999", "KL123456") == -25
 }
 
-test "a torn printed tag isn't tried without its code, or its digits without another code" {
+test "a torn printed tag keeps its code against ten digits, and its digits against another code" {
   expect typed_points("74 KL 1234", "0074123456") == -25
   expect typed_points("741234", "0074123456") == 45
   expect typed_points(each("0117 SK 12345", "0074 K? 12345"), "KL123456") == -25
