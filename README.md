@@ -1,10 +1,22 @@
 # bags
 
-A lost-luggage tracker for an airline's baggage desk, on Linux. Each found bag and each claim is a
-file, and the folder that it's in is its stage. There's no database and no journal. Cases move by
-hard links in a fixed order, so after a kill or a power cut the leftover links say what to do.
+`bags` tracks lost luggage at an airline's baggage desk. Clerks file the bags that turn up and the
+claims that passengers make. The program suggests which bag belongs to which claim, follows each pair
+until the bag is handed over, and says which claims are overdue and which bags may go.
 
-Build it with `stet release -o out/bags`, and put out/ on your PATH.
+It's a command for Linux, with no database and no journal. Each bag or claim is a *case*, which is one
+file, and the folder that it's in is its stage. If a command is killed or the power fails, the next
+command finishes or undoes what was left, so no case is lost.
+
+## Getting started
+
+Build the program, and put it on your PATH:
+
+    stet release -o out/bags
+    export PATH="$PWD/out:$PATH"
+
+Then go to an empty folder. Here a clerk files two bags and a claim, rules one bag out, and gets the
+other back to its owner.
 
     $ bags init
     $ bags found 'Black trolley, red strap' --tag '12?456' --route OSL --date today --note 'shelf 4'
@@ -25,70 +37,58 @@ Build it with `stet release -o out/bags`, and put out/ on your PATH.
     B1 and C1 are dispatched
     $ bags handover B1 C1
     B1 and C1 are delivered
-    $ bags due --on 2027-01-05
-    case  days  action   note
-    B2     126  dispose
-    $ bags sweep
-    B2 is withdrawn
-    $ bags recover
-    3 cases in order, 0 problems
 
-`bags --help` also has `cancel`, `withdraw`, `reopen`, `amend`, `list` and `show`. The desk is ./desk,
-or the folder after `--desk`. It needs one file system with hard links and `flock`. Clerks with
-separate accounts need write access to each other's files, as from a shared group and `umask 002`.
+The desk is the folder ./desk, or the one after `--desk`. It needs one file system with hard links and
+`flock`. Clerks with separate accounts need write access to each other's files, as from a shared group
+and `umask 002`.
 
-A score is up to 50 for the tag, 20 for the route and 30 for the description. A tag may be any scrap,
-with `?` for a character that can't be read. Tags that conflict cost 25. A tag that has
-only letters, such as `unknown`, scores as no tag does.
+## The daily work
 
-**File one claim for each bag,** even if a passenger lost several, since a claim has one tag and is
-paired with one bag. A command that's given the same option twice is refused.
+| Command | What it does |
+|-|-|
+| `found`, `claim` | Files a bag or a claim, and prints its id. |
+| `amend` | Changes a case's details. |
+| `list`, `show` | Prints all the cases, those in one stage, or one case in full. |
+| `suggest` | Shows the three best partners for every waiting claim, or for one case. `--top` changes how many. |
+| `reject` | Stops suggesting a pairing, until its details change. |
+| `match` | Pairs a bag with a claim. If that pairing was rejected, it needs `--anyway`. |
+| `dispatch` | Records that the courier has a matched bag. |
+| `handover` | Records that the owner has it. An owner may collect at the desk, with no dispatch. |
+| `cancel` | Takes a pair apart, and counts as rejecting it. |
+| `withdraw` | Closes a bag or a claim that's still waiting. |
+| `reopen` | Puts a withdrawn or delivered case back to waiting. |
+| `due`, `sweep` | Lists what needs doing, or withdraws the old bags that nobody has claimed. |
+| `recover` | Checks the whole desk, and lists what needs a supervisor. |
 
-A whole tag is ten digits, as in `0074123456`, or an airline's code and the last six, as in
-`KL123456`, or both, as it's printed: `0074 KL 123456`. A printed tag of any airline is tried with
-and without its code, and the better score counts. Its code never stands in for digits, even if it's
-unreadable, so `0074 ?? 123456` conflicts with `0074991234`. The desk knows these airlines' numbers:
+`bags --help` describes their options. A command that's given the same option twice is refused, unless
+that option is `--help`. The exit code is 1 if the desk refuses, 2 for a bad command line, an unknown
+time zone or no desk, 3 if the disk fails, and 4 if `recover` lists something for a supervisor.
 
-    AA 001   AC 014   AF 057   AY 105   B6 279   BA 125   DL 006   DY 328   EK 176   IB 075
-    KL 074   LH 220   LX 724   OS 257   QR 157   SK 117   SQ 618   TK 235   TP 047   UA 016
+### Filing a case
 
-So against a tag that has no letters, `KL123456` is scored as `?074123456`. Any other airline's code
-stands for four unknown digits: `XQ123456` earns 45 against any ten digits that end in 123456, and
-no scrap of up to four digits conflicts with it. A scrap with a code, such as `KL12`, isn't looked up.
+A case needs a description, and may have a tag, a route, a date and a note. **File one claim for each
+bag,** even if a passenger lost several, since a claim has one tag and is paired with one bag.
 
-Against a short form with the same code, a torn printed tag is scored from its code on. So
-`0074 KL 12345` earns 45 against `KL123456`, as `KL 12345` does.
+Type as much of the tag as you have, with `?` for each character that can't be read. A `--tag` or a
+`--route` takes up to 60 characters, as typed. Descriptions and notes have no such limit.
 
-Printed tags have two limits. Another airline's, such as `0117 SK 123456`, earns 45 against
-`KL123456`, though `0117123456` conflicts with it. And only a whole one is tried without its code, so
-the torn `74 KL 1234` conflicts with `0074123456`, though `741234` earns 45.
+The date is the day that a bag was found, or that the passenger landed. It's `YYYY-MM-DD` or `today`,
+which is the machine's local date, and it can't be after today. An empty `--date` clears it.
 
-Descriptions are taken to be English, with words set apart, so text without spaces is one word. A
-plural in s agrees with a singular of three letters or more, and one in es agrees with its singular
-after ch, sh, ss or x. Other plurals, such as `knives` or `buses`, aren't known. A symbol, such as
-`™`, `´` or an emoji, only sets words apart, so retyping one doesn't bring a rejected pairing back.
-An older version of this program may miss a new rejection of a case that has one.
+### Reading a score
 
-A `--tag` or a `--route` takes up to 60 characters, as typed. A case that was saved with a longer one
-keeps it until it's amended, and `list` pads every row to it until then. Descriptions and notes
-have no such limit.
-
-The exit code is 1 if the desk refuses, 2 for a bad command line, an unknown time zone or no desk,
-3 if the disk fails, and 4 if `recover` lists something for a supervisor.
-
-## Dates
-
-`found`, `claim` and `amend` take `--date`: the day that a bag was found, or that the passenger
-landed. It's `YYYY-MM-DD` or `today`, the machine's local date, and can't be after today. An empty one
-clears it. A date never brings a rejected pairing back. An older version of this program takes a file
-with a date for a damaged one, so update every clerk's copy together.
+A score is up to 50 for the tag, 20 for the route and 30 for the description. Tags that conflict cost
+25. A tag that has only letters, such as `unknown`, scores as no tag does.
 
 A bag that was found two or more days before the landing loses 30 points. From the day before to two
 days after it loses none, and each further day costs 2, up to 10. Dates don't count if either case
 has none, or if the tag earns 35 or more.
 
-`bags due` lists what needs doing today, or on any day that `--on` gives, oldest first. A case is open
-while it's waiting, matched or dispatched. A last line counts the open cases that have no date.
+### Chasing claims and clearing the shelf
+
+`bags due` lists what needs doing today, or on any day that `--on` gives, oldest first. It looks at the
+*open* cases, which are those that are waiting, matched or dispatched. A last line counts the open
+cases that have no date.
 
 | Action | For |
 |-|-|
@@ -100,16 +100,30 @@ while it's waiting, matched or dispatched. A last line counts the open cases tha
 A bag may belong to a claim that scores 35 or more with it, unless that pairing is rejected. That
 includes a claim that's paired with another bag.
 
-`bags sweep` withdraws the bags that `due` marks `dispose`. Its `--on` can't be after today, and it
-withdraws nothing if it meets a problem for a supervisor. If it's cut short, run it again. Other clerks
-wait while it runs.
+`bags sweep` withdraws the bags that `due` marks `dispose`. On the desk above, that's B2:
 
-**Read `bags due` before you sweep.** A sweep has two limits, and each can take a bag that has an owner:
+    $ bags due --on 2027-01-05
+    case  days  action   note
+    B2     126  dispose
+    $ bags sweep
+    B2 is withdrawn
+
+A sweep's `--on` can't be after today, and it withdraws nothing if it meets a problem for a supervisor.
+It keeps the desk locked, so other clerks wait while it runs. If it's cut short, run it again.
+
+**Read `bags due` before you sweep,** since a sweep can take a bag that has an owner:
 
 - A date counts in the 35 that keeps a bag. So a tagless bag that's typed with last year's number is at
   once a year old and 30 points further from its owner's claim.
 - A description alone never keeps a bag, even word for word, since it earns at most 30. Otherwise each
   new claim for a black suitcase would keep the old ones on the shelf.
+- Having been matched doesn't keep a bag. A cancelled pairing is rejected, so that claim no longer
+  keeps it, and a reopened pair's claim only does if the two may belong together, like any others.
+
+### Reopening a case
+
+`bags reopen ID` puts a withdrawn or delivered case back to waiting, with the same id and details. A
+matched or dispatched case is refused, since `cancel` is for those.
 
 To get a wrongly swept bag back, find it in `bags list withdrawn` and reopen it. Its age still counts
 from its own date, so before the next sweep, amend that date or match the bag.
@@ -119,25 +133,21 @@ from its own date, so before the next sweep, amend that date or match the bag.
     $ bags amend B2 --date 2027-01-02
     B2 is amended
 
-## Reopening a case
-
-`bags reopen ID` puts a withdrawn or delivered case back to waiting, with the same id and details. It's
-safe to repeat. A matched or dispatched case is refused, since `cancel` is for those.
-
 A delivered case takes its partner back to waiting with it, and standard error says so. That doesn't
 reject their pairing, so if the wrong bag was handed over, run `bags reject` too.
 
-## The folders
+## The folders, and recovery
 
 | Folder | Names |
 |-|-|
-| found, claimed | `B7`, `C3`: cases that are waiting |
-| matched, dispatched, delivered | `B7+C3` is the bag's file, and `C3+B7` is its claim's |
-| cancelling | the same, on their way back to found and claimed. Nothing rests here |
-| withdrawn | `B7`, `C3`: cases that were closed without a match |
-| rejected | `B7+C3.<digest>.<digest>`: a link to the bag, named for both cases' details. It isn't a stage |
+| found, claimed | `B7` and `C3` are cases that are waiting. |
+| matched, dispatched, delivered | `B7+C3` is the bag's file, and `C3+B7` is its claim's. |
+| cancelling | A pair has the same names here, on its way back to found and claimed. Nothing rests here. |
+| withdrawn | `B7` and `C3` are cases that were closed without a match. |
+| rejected | `B7+C3.<digest>.<digest>` is a link to the bag, named for both cases' details. This isn't a stage. |
 
-Every move of a pair takes four steps, and each is on the disk before the next begins.
+Cases move by hard links, in a fixed order, so the links that a kill or a power cut leaves say what to
+do. Every move of a pair takes four steps, and each is on the disk before the next begins.
 
 | After this step | The bag is in | The claim is in | Recovery |
 |-|-|-|-|
@@ -147,17 +157,72 @@ Every move of a pair takes four steps, and each is on the disk before the next b
 | 4. unlink the claim | new | new | |
 
 A cancellation moves the pair into cancelling, links its rejection, and moves it on. Once both cases
-are in cancelling, it's always finished. A withdrawal is one link and one unlink, and is finished.
+are in cancelling, it's always finished. Reopening a delivered pair takes the four steps, straight to
+found and claimed.
 
-Reopening a delivered pair takes the four steps, straight to found and claimed. An older version of
-this program holds the pair for a supervisor if that's cut short. Reopening a withdrawn case is one
-link and one unlink. Between them it looks like a withdrawal, so recovery leaves it withdrawn.
+A withdrawal is one link and one unlink, and recovery finishes it. So is the reopening of a withdrawn
+case, which looks the same between its two steps. If it's cut short there, recovery leaves the case
+withdrawn, and says that it finished a withdrawal.
 
 Every command locks the desk and recovers first. Any other pattern is impossible, and so are copies
 in place of links. `bags recover` lists those, along with damaged and stray files. Their cases are
-held while the rest of the desk carries on. A supervisor takes the lock with `flock desk sh`, uses
-`mv` and `rm` to leave each case one name, exits that shell and runs `bags recover` again.
-A cancelled pair that's put back to wait by hand also needs `bags reject`.
+held while the rest of the desk carries on. On the desk above, all is well:
+
+    $ bags recover
+    3 cases in order, 0 problems
+
+To put a problem right, a supervisor takes the lock with `flock desk sh`, uses `mv` and `rm` to leave
+each case one name, exits that shell and runs `bags recover` again. A cancelled pair that's put back
+to wait by hand also needs `bags reject`.
+
+## The fine points
+
+NOTES.md has the rules that must always hold, and the smaller ones that aren't given here.
+
+### Tags
+
+A whole tag can be written in three ways: as ten digits (`0074123456`), in its *short form* of an
+airline's code and the last six digits (`KL123456`), or with both, as it's *printed*
+(`0074 KL 123456`). Anything less is a *scrap*. The desk knows these airlines' numbers:
+
+    AA 001   AC 014   AF 057   AY 105   B6 279   BA 125   DL 006   DY 328   EK 176   IB 075
+    KL 074   LH 220   LX 724   OS 257   QR 157   SK 117   SQ 618   TK 235   TP 047   UA 016
+
+So against a tag that has no letters, `KL123456` is scored as `?074123456`. Any other airline's code
+stands for four unknown digits: `XQ123456` earns 45 against any ten digits that end in 123456, and
+no scrap of up to four digits conflicts with it. A scrap with a code, such as `KL12`, isn't looked up.
+
+A whole printed tag of any airline is tried with and without its code, and the better score counts. Its
+code never stands in for digits, even if it's unreadable, so `0074 ?? 123456` conflicts with
+`0074991234`. Against a short form with the same code, a torn printed tag is scored from its code on.
+So `0074 KL 12345` earns 45 against `KL123456`, as `KL 12345` does.
+
+The scores have these limits:
+
+- **Leave the code out of a torn printed tag if digits come before it.** Only a whole one is tried
+  without its code, so `74 KL 1234` conflicts with `0074123456`, though `741234` earns 45. And a torn
+  one's code may stand in for digits, so `0074 KL 1234` earns 50 against the wrong tag `0074991234`.
+- A scrap that begins with its code may fit anywhere, so `KL1234` earns 25 against `0074991234`.
+- Each `?` is exactly one character, so `???3456???` conflicts with `0074123456`.
+- A code needs a letter that can be read, so `?6123456` earns only 22 against `B6123456`.
+- Another airline's printed tag, such as `0117 SK 123456`, earns 45 against `KL123456`, though
+  `0117123456` conflicts with it.
+
+### Descriptions
+
+Descriptions are compared by their words. They're taken to be English, with words set apart, so text
+without spaces is one word. A plural in s agrees with a singular of three letters or more, and one in
+es agrees with its singular after ch, sh, ss or x. Other plurals, such as `knives` or `buses`, aren't
+known. A symbol, such as `™`, `´` or an emoji, only sets words apart.
+
+### Older versions
+
+This version opens a desk that an older one wrote. A case that was saved with a tag or a route of over
+60 characters keeps it until it's amended, and `list` pads every row to it until then.
+
+Update every clerk's copy together. An older version takes a file with a date for a damaged one, may
+miss a new rejection of a case that has a symbol in its description, and holds a delivered pair for a
+supervisor if its reopening was cut short.
 
 ## What's proved
 
