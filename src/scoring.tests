@@ -5,6 +5,10 @@ fn clues(description: Str, route: Str = "") -> Clues {
   Clues.of(Details { id: Id { side: :bag, number: 1 }, route, description })
 }
 
+fn tag_points(one: [u8], other: [u8]) -> Int {
+  tags.points(ParsedTag.of(one.utf8_lossy()), ParsedTag.of(other.utf8_lossy()))
+}
+
 test "more of a tag is better evidence" {
   expect tag_points("0074123456", "0074123456") == 50
   expect tag_points("XQ123456", "0074123456") == 45
