@@ -119,6 +119,27 @@ test "a digit that's misread as a letter isn't a code, and a code may be misread
   expect tag_points("12A456", each("0074 KL 123456", "0074 ?? 123456")) == 35
 }
 
+test "a short form that has a letter among its six is placed as one, but isn't looked up" {
+  expect tag_points("KL12345A", each("0074123456", "0117123456", "0074 KL 123456")) == 35
+}
+
+test "a torn printed tag that looks like a short form is only torn against its own code" {
+  expect tag_points("9B612345", "B6123456") == 45
+  expect tag_points("9B612345", "0279 B6 123456") == 45
+  expect tag_points("9B612345", "0099 4U 612345") == 45
+  expect tag_points("9B612345", "KL123456") == -25
+}
+
+// These are the limits that README.md and NOTES.md give.
+test tag_points {
+  "0074 KL 1234", "0074991234" => 50
+  "KL1234", "0074991234"       => 25
+  "???3456???", "0074123456"   => -25
+  "?6123456", "B6123456"       => 22
+  "6123", "0279 ?? 123456"     => -25
+  "6123", "0279 B6 123456"     => 25
+}
+
 // The tests from here on draw their tags.
 
 type Digit = Int where 0 <= it <= 9
