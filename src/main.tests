@@ -151,10 +151,7 @@ test "a case that was saved with a long tag and route works, and keeps each unti
     with scenarios {
   (tag, route) = ("123456".repeat(20), "OSL-".repeat(30))
   with_desk(() => {
-    write_file(
-      "desk/found/B1",
-      `{"id": "B1", "description": "pram", "tag": "` + tag + `", "route": "` + route + `"}`,
-    )
+    write_case("found/B1", "pram", tag, route)
     _ = bags("claim pram --tag 123456")
     expect bags("suggest").ends_with("C1   B1      75   45      0     30     0  pram\n")
     for command in ["match B1 C1", "cancel B1 C1", "amend B1 --note shelf"] { _ = bags(command) }
@@ -311,15 +308,57 @@ fn names() -> Text {
     .join(" ")
 }
 
+// The same, without the rejections.
+fn names_in_stages() -> Text {
+  names().words().filter(path => not path.starts_with("rejected/")).join(" ")
+}
+
 fn read_link(path: Str) -> Text {
   main_host().run_function(() => io.Folder.open_to_read("desk").read_text(path))
+}
+
+// Changes the desk's folders by hand.
+fn edit_desk(change: fn(io.Folder)) {
+  main_host().run_function(() => change(io.Folder.open_to_edit("desk")))
+}
+
+fn link(from: Str, to: Str) {
+  edit_desk(top => file_details.make_hard_link_in(top, from, to))
+}
+
+// Writes a case's file by hand, with the id that its name begins with and no empty fields.
+fn write_case(
+  path: Str,
+  description: Str,
+  tag: Str = "",
+  route: Str = "",
+  date: Str = "",
+  note: Str = "",
+) {
+  fields = [
+    ("id", id_in(path)),
+    ("tag", tag),
+    ("route", route),
+    ("description", description),
+    ("note", note),
+    ("date", date),
+  ]
+  given = fields.filter(((_, value)) => not value.is_empty())
+  write_file(
+    "desk/{path}",
+    "\{{given.map(((name, value)) => "\"{name}\": \"{value}\"").join(", ")}}",
+  )
+}
+
+// B7, for found/B7 or matched/B7+C3.
+fn id_in(path: Str) -> Str {
+  (path.cut('/').1 else panic("{path} has no folder")).cut('+').0
 }
 
 // Files B1, B2, C1 and C2, and then gives the cases that `paths` mentions just those links.
 fn plant(paths: Str) {
   for command in ["found pram", "found skis", "claim pram", "claim skis"] { _ = bags(command) }
-  main_host().run_function(() => {
-    top = io.Folder.open_to_edit("desk")
+  edit_desk(top => {
     for home in ["found/B1", "found/B2", "claimed/C1", "claimed/C2"] {
       id = home.last_bytes(2)
       if not paths.contains(id) { continue }
@@ -410,7 +449,7 @@ test "an impossible pattern is listed and left alone, and other cases carry on" 
 test "a copy isn't taken for a link, since removing it could lose an edit" with scenarios {
   with_desk(() => {
     plant("")
-    write_file("desk/matched/B1+C1", `{"id": "B1", "description": "pram with a bell"}`)
+    write_case("matched/B1+C1", "pram with a bell")
     expect run_command("recover").stdout
       .starts_with("for a supervisor: B1, C1: B1's names are different files\n")
     expect names() == "{waiting} matched/B1+C1"
@@ -466,9 +505,8 @@ test "a copy in place of either name of either case stops any recovery" with sce
   copied = each(old_name, new_name)
   with_desk(() => {
     plant(leftover)
-    main_host().run_function(() => {
+    edit_desk(top => {
       // A save swaps a new file in. `write_file` would edit the one that both names share.
-      top = io.Folder.open_to_edit("desk")
       top.save(copied, top.read(copied).replace("pram", "pram with a bell"))
       expect top.read(old_name) != top.read(new_name)
     })
@@ -602,7 +640,7 @@ test "a case that this clerk may not read is held" with scenarios {
 test "nothing runs while any folder is missing, until init makes it again" with scenarios {
   folder = each(Folder.all.map(folder => copy folder.name) + ["rejected"])
   with_desk(() => {
-    main_host().run_function(() => io.remove("desk/{folder}"))
+    edit_desk(top => top.remove(folder))
     expect run_command("found pram") == CommandResult {
       exit_code: 2,
       stderr: "bags: desk/{folder} is missing. `bags init` makes a desk\n",
@@ -664,7 +702,7 @@ test "a case that was renamed by hand keeps its id from --id too" with scenarios
   id = home.last_bytes(2)
   with_desk(() => {
     plant("")
-    main_host().run_function(() => io.Folder.open_to_edit("desk").rename(home, "{home}.bak"))
+    edit_desk(top => top.rename(home, "{home}.bak"))
     before = names()
     expect run_command("{command} cot --id {id}")
       == refused("{id} is held for a supervisor\nbags: {one_problem}")
@@ -842,7 +880,7 @@ test "suggestions are ranked by tag, route and description" with scenarios {
 
 // A desk as the program left it before it knew airlines, printed tags, plurals in es or a limit on
 // tags. Each row has a file's path, its tag and its description.
-const older_desk: List<(Text, Text, Text)> = [
+const desk_before_airlines: List<(Text, Text, Text)> = [
   ("claimed/C1", "KL123456", "black suitcase"),
   ("claimed/C2", "XQ123456", "black suitcase"),
   ("claimed/C3", "0074123456", "black suitcase"),
@@ -861,16 +899,10 @@ const older_desk: List<(Text, Text, Text)> = [
   ("withdrawn/B9", "1234567890".repeat(7), "black suitcase"),
 ]
 
-test "an older desk gets the new scores, and keeps its rejections and its long tag" with scenarios {
+test "a desk from before airlines gets the new scores, and keeps its rejections and its long tag"
+    with scenarios {
   with_desk(() => {
-    for (path, tag, description) in older_desk {
-      id = (path.cut('/').1 else path)[..2]
-      write_file(
-        "desk/{path}",
-        "\{\"id\": \"{id}\", \"tag\": \"{tag}\", \"description\": \"{description}\"}",
-      )
-    }
-
+    for (path, tag, description) in desk_before_airlines { write_case(path, description, tag) }
     expect bags("init") == ""
     expect bags("suggest C1 --top 9") == """
       for  try  score  tag  route  words  date  description
@@ -1009,21 +1041,12 @@ const dated_rejections: List<(Text, Text)> = [
 fn with_dated_desk(scene: fn()) {
   with_desk(() => {
     for (path, tag, route, description, date) in dated_desk {
-      id = (path.cut('/').1 else path).cut('+').0
+      id = id_in(path)
       note = if id[0] == 'B' { "shelf {id[1..]}" } else { "ref 10{id[1..]}" }
-      dated = if date == "" { "" } else { ", \"date\": \"{date}\"" }
-      fields = "\"id\": \"{id}\", \"tag\": \"{tag}\", \"route\": \"{route}\""
-      write_file(
-        "desk/{path}",
-        "\{{fields}, \"description\": \"{description}\", \"note\": \"{note}\"{dated}}",
-      )
+      write_case(path, description, tag, route, date, note)
     }
 
-    main_host().run_function(() => {
-      top = io.Folder.open_to_edit("desk")
-      for (bag, name) in dated_rejections { file_details.make_hard_link_in(top, bag, name) }
-    })
-
+    for (bag, name) in dated_rejections { link(bag, name) }
     expect bags("amend B8 --date 2026-12-21") == "B8 is amended\n"
     scene()
   })
@@ -1265,7 +1288,7 @@ test "a sweep judges the cases as recovery leaves them" with scenarios {
     each((Leftover.bag_linked, "B1 is withdrawn\n"), (Leftover.both_linked, "nothing to sweep\n"))
   with_desk(() => {
     plant(leftover.paths)
-    write_file("desk/found/B1", `{"id": "B1", "description": "pram", "date": "2026-01-09"}`)
+    write_case("found/B1", "pram", date: "2026-01-09")
     expect run_command("sweep")
       == CommandResult { stdout: swept, stderr: "bags: {leftover.repair}\n" }
   })
@@ -1554,25 +1577,19 @@ test "retyping a symbol doesn't bring a rejected pairing back" with scenarios {
 
 // The program wrote these while a symbol could still be a word, or part of one. Each row has a
 // bag's description, and the name of its rejection with C1.
-const older_symbols: List<(Text, Text)> = [
+const rejected_with_symbols: List<(Text, Text)> = [
   ("child´s car seat", "B1+C1.53c433129c1f937d.879d1ba350ae50b2"),
   ("™", "B2+C1.1fe59738f4045854.879d1ba350ae50b2"),
   ("❤️", "B3+C1.df8c3ab9102a8c12.879d1ba350ae50b2"),
   ("car seat", "B4+C1.1150ed3b9f490b74.879d1ba350ae50b2"),
 ]
 
-fn link(from: Str, to: Str) {
-  main_host().run_function(() => {
-    file_details.make_hard_link_in(io.Folder.open_to_edit("desk"), from, to)
-  })
-}
-
-fn with_older_symbols(scene: fn()) {
+fn with_symbols_as_words(scene: fn()) {
   with_desk(() => {
-    write_file("desk/claimed/C1", `{"id": "C1", "description": "Britax™ car seat"}`)
-    for (description, name) in older_symbols {
+    write_case("claimed/C1", "Britax™ car seat")
+    for (description, name) in rejected_with_symbols {
       id = name[..2]
-      write_file("desk/found/{id}", "\{\"id\": \"{id}\", \"description\": \"{description}\"}")
+      write_case("found/{id}", description)
       link("found/{id}", "rejected/{name}")
     }
 
@@ -1580,8 +1597,8 @@ fn with_older_symbols(scene: fn()) {
   })
 }
 
-test "an older desk with symbols still opens, and keeps its rejections" with scenarios {
-  with_older_symbols(() => {
+test "a desk from when symbols were words still opens, and keeps its rejections" with scenarios {
+  with_symbols_as_words(() => {
     expect bags("recover") == "5 cases in order, 0 problems\n"
     for id in ["B1", "B2", "B3", "B4"] {
       _ = bags("amend {id} --note shelf --date 2026-01-01")
@@ -1610,9 +1627,9 @@ test "a pairing that an older version rejected doesn't keep a bag" with scenario
 }
 
 test "a cancellation that an older version began is finished, whatever its symbols" with scenarios {
-  with_older_symbols(() => {
+  with_symbols_as_words(() => {
     link("found/B1", "cancelling/B1+C1")
-    main_host().run_function(() => io.rename("desk/claimed/C1", "desk/cancelling/C1+B1"))
+    edit_desk(top => top.rename("claimed/C1", "cancelling/C1+B1"))
     expect bags("recover")
       == "finished the cancellation of B1 and C1\n5 cases in order, 0 problems\n"
     expect suggested("") == ""
@@ -1620,7 +1637,7 @@ test "a cancellation that an older version began is finished, whatever its symbo
 }
 
 test "a pairing that's rejected again outlasts the retyping of its symbols" with scenarios {
-  with_older_symbols(() => {
+  with_symbols_as_words(() => {
     _ = bags("reject B1 C1")
     _ = bags("amend B1 --description \"child's car seat\"")
     _ = bags("amend C1 --description 'Britax car seat'")
@@ -1717,7 +1734,7 @@ test "recovery doesn't move a case whose file is damaged" with scenarios {
   [path, ..] = paths_of(id, leftover) else return
   with_desk(() => {
     plant(leftover)
-    main_host().run_function(() => io.Folder.open_to_edit("desk").open_to_write(path).resize(9))
+    edit_desk(top => top.open_to_write(path).resize(9))
     before = names()
     result = run_command("recover")
     expect result.exit_code == 4 and result.stdout.contains(": can't read ")
@@ -1744,7 +1761,7 @@ test "whatever fails, every case has a link, even before recovery" with scenario
     })
 
     scenarios.power_loss()
-    before = names().words().filter(path => not path.starts_with("rejected/")).join(" ")
+    before = names_in_stages()
     for id in ["B1", "B2", "C1", "C2"] { expect before.contains("/{id}") }
 
     expect bags("recover").ends_with("4 cases in order, 0 problems\n")
@@ -1949,8 +1966,7 @@ test "the folders and the suggestions agree with a model" (day: Day) with scenar
     for action in day {
       (command, is_accepted) = model.act(action)
       expect run_command(command).exit_code == if is_accepted { 0 } else { 1 }
-      expect names().words().filter(path => not path.starts_with("rejected/")).join(" ")
-        == model.names().join(" ")
+      expect names_in_stages() == model.names().join(" ")
 
       offered = suggested("")
       for (bag, other) in [("B1", "C1"), ("B1", "C2"), ("B2", "C1"), ("B2", "C2")] {
