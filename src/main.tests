@@ -1,33 +1,16 @@
 // These tests run the real main on a simulated machine.
 import file_details
 import sim
-import time
 import server/scenarios {
   CommandResult, check_all_or_nothing, check_concurrent, main_host, run_command, write_file,
 }
-
-fn with_desk(scene: fn()) {
-  scenarios.run(main, autostart: false, () => {
-    set_clock("2027-01-09T12:00:00Z")
-    expect run_command("init") == CommandResult {}
-    scene()
-  })
+import ./scenes/desks {
+  Leftover, Write, cancelled, delivered, every_leftover, matched, pair_paths, plant, rejection,
+  stock_shelf, waiting, with_dated_desk,
 }
-
-fn set_clock(to: Str) {
-  moment = time.parse(to) else panic("{to} isn't a time")
-  scenarios.move_clock(moment - main_host().run_function(() => Clock.now()))
-}
-
-// Runs a command that has to succeed with no warning, and returns what it printed.
-fn bags(arguments: Str) -> Text {
-  result = run_command(arguments)
-  expect result.stderr == "" and result.exit_code == 0
-  result.stdout
-}
-
-fn refused(reason: Str) -> CommandResult {
-  CommandResult { exit_code: 1, stderr: "bags: {reason}\n" }
+import ./scenes/helpers {
+  actions, bags, edit_desk, link, names, names_in_stages, one_problem, paths_of, read_link, refused,
+  set_clock, suggested, with_desk, with_machine, write_case,
 }
 
 test "bags and claims are numbered, listed and shown" with scenarios {
@@ -293,102 +276,6 @@ test "only a waiting bag and claim can be rejected" with scenarios {
   })
 }
 
-// Every name on the desk, in order, with a rejection's digests left out.
-fn names() -> Text {
-  paths = main_host().run_function(() => {
-    io
-      .walk("desk", _ => true)
-      .filter(entry => entry.stat.kind is not :folder)
-      .map(entry => entry.name)
-  })
-
-  paths
-    .map(path => if path.starts_with("rejected/") { path.cut('.').0 } else { path[..] })
-    .sorted()
-    .join(" ")
-}
-
-// The same, without the rejections.
-fn names_in_stages() -> Text {
-  names().words().filter(path => not path.starts_with("rejected/")).join(" ")
-}
-
-fn read_link(path: Str) -> Text {
-  main_host().run_function(() => io.Folder.open_to_read("desk").read_text(path))
-}
-
-// Changes the desk's folders by hand.
-fn edit_desk(change: fn(io.Folder)) {
-  main_host().run_function(() => change(io.Folder.open_to_edit("desk")))
-}
-
-fn link(from: Str, to: Str) {
-  edit_desk(top => file_details.make_hard_link_in(top, from, to))
-}
-
-// Writes a case's file by hand, with the id that its name begins with and no empty fields.
-fn write_case(
-  path: Str,
-  description: Str,
-  tag: Str = "",
-  route: Str = "",
-  date: Str = "",
-  note: Str = "",
-) {
-  fields = [
-    ("id", id_in(path)),
-    ("tag", tag),
-    ("route", route),
-    ("description", description),
-    ("note", note),
-    ("date", date),
-  ]
-  given = fields.filter(((_, value)) => not value.is_empty())
-  write_file(
-    "desk/{path}",
-    "\{{given.map(((name, value)) => "\"{name}\": \"{value}\"").join(", ")}}",
-  )
-}
-
-// B7, for found/B7 or matched/B7+C3.
-fn id_in(path: Str) -> Str {
-  (path.cut('/').1 else panic("{path} has no folder")).cut('+').0
-}
-
-// Files B1, B2, C1 and C2, and then gives the cases that `paths` mentions just those links.
-fn plant(paths: Str) {
-  for command in ["found pram", "found skis", "claim pram", "claim skis"] { _ = bags(command) }
-  edit_desk(top => {
-    for home in ["found/B1", "found/B2", "claimed/C1", "claimed/C2"] {
-      id = home.last_bytes(2)
-      if not paths.contains(id) { continue }
-      top.rename(home, "aside")
-      for path in paths.words() {
-        if path.contains("/{id}") { file_details.make_hard_link_in(top, "aside", path) }
-      }
-
-      top.remove("aside")
-    }
-  })
-}
-
-const matched = "claimed/C2 found/B2 matched/B1+C1 matched/C1+B1"
-const delivered = "claimed/C2 delivered/B1+C1 delivered/C1+B1 found/B2"
-const waiting = "claimed/C1 claimed/C2 found/B1 found/B2"
-const cancelled = "{waiting} rejected/B1+C1"
-
-table Leftover   | paths: Str                                         | repair: Str                              | after: Str {
-  bag_linked     | "found/B1 claimed/C1 matched/B1+C1"                | "undid the match of B1 and C1"           | waiting
-  both_linked    | "found/B1 claimed/C1 matched/B1+C1 matched/C1+B1"  | "finished the match of B1 and C1"        | matched
-  bag_unlinked   | "claimed/C1 matched/B1+C1 matched/C1+B1"           | "finished the match of B1 and C1"        | matched
-  cancel_begun   | "matched/B1+C1 matched/C1+B1 cancelling/B1+C1"     | "undid the cancellation of B1 and C1"    | matched
-  cancel_halfway | "cancelling/B1+C1 cancelling/C1+B1"                | "finished the cancellation of B1 and C1" | cancelled
-  handover       | "delivered/B1+C1 delivered/C1+B1 dispatched/C1+B1" | "finished the handover of B1 and C1"     | delivered
-  reopen_begun   | "delivered/B1+C1 delivered/C1+B1 found/B1"         | "undid the reopening of B1 and C1"       | delivered
-  reopen_linked  | "delivered/B1+C1 delivered/C1+B1 found/B1 claimed/C1" | "finished the reopening of B1 and C1" | waiting
-  withdrawal     | "claimed/C1 withdrawn/C1"                          | "finished the withdrawal of C1"          | "claimed/C2 found/B1 found/B2 withdrawn/C1"
-}
-
 test "recovery finishes or undoes what the links show" with scenarios {
   leftover = each(Leftover.all)
   with_desk(() => {
@@ -419,8 +306,6 @@ test "any other command recovers first, and says so" with scenarios {
     expect names() == matched
   })
 }
-
-const one_problem = "`bags recover` lists 1 problem for a supervisor"
 
 test "an impossible pattern is listed and left alone, and other cases carry on" with scenarios {
   with_desk(() => {
@@ -454,49 +339,6 @@ test "a copy isn't taken for a link, since removing it could lose an edit" with 
       .starts_with("for a supervisor: B1, C1: B1's names are different files\n")
     expect names() == "{waiting} matched/B1+C1"
   })
-}
-
-// The rejection of B1 and C1, as `plant` files them.
-const rejection = "rejected/B1+C1.66603460c0773361.66603460c0773361"
-
-// Every set of links that a kill can leave for B1 and C1, written out from the order in README.md.
-fn every_leftover() -> List<Text> {
-  var all: List<Text> = [
-    "found/B1 withdrawn/B1",
-    "claimed/C1 withdrawn/C1",
-    "cancelling/B1+C1 cancelling/C1+B1",
-  ]
-  for (from, to) in [
-    ("waiting", "matched"),
-    ("matched", "dispatched"),
-    ("matched", "delivered"),
-    ("dispatched", "delivered"),
-    ("matched", "cancelling"),
-    ("dispatched", "cancelling"),
-    ("cancelling", "waiting"),
-    ("delivered", "waiting"),
-  ] {
-    (old_bag, old_claim) = pair_paths(from)
-    (new_bag, new_claim) = pair_paths(to)
-    saved = if from == "cancelling" { rejection } else { "" }
-    all.push("{old_bag} {new_bag} {old_claim} {saved}")
-    all.push("{old_bag} {new_bag} {old_claim} {new_claim} {saved}")
-    all.push("{new_bag} {old_claim} {new_claim} {saved}")
-  }
-
-  all
-}
-
-fn pair_paths(stage: Str) -> (Text, Text) {
-  if stage == "waiting" { return ("found/B1", "claimed/C1") }
-  ("{stage}/B1+C1", "{stage}/C1+B1")
-}
-
-// Those of `paths` that are this case's links in a stage.
-fn paths_of(id: Str, paths: Str) -> List<Text> {
-  paths.words()
-    .filter(path => path.contains("/{id}") and not path.starts_with("rejected/"))
-    .map(path => copy path)
 }
 
 test "a copy in place of either name of either case stops any recovery" with scenarios {
@@ -1006,52 +848,6 @@ test "a desk with wrong, torn and unknown tags is ranked and swept" with scenari
   })
 }
 
-// Each row has a file's path, its tag, its route, its description and its date.
-const dated_desk: List<(Text, Text, Text, Text, Text)> = [
-  ("claimed/C1", "KL123456", "LIS-AMS-OSL", "black suitcase", "2026-12-20"),
-  ("claimed/C2", "SK654321", "", "green duffel", "2026-12-15"),
-  ("claimed/C3", "", "", "red pushchair", "2026-12-31"),
-  ("claimed/C4", "", "", "yellow skis", "2027-01-01"),
-  ("claimed/C7", "", "", "guitar", ""),
-  ("delivered/B14+C6", "", "", "brown chest", "2026-09-02"),
-  ("delivered/C6+B14", "", "", "brown chest", "2026-09-01"),
-  ("dispatched/B13+C5", "", "", "blue backpack", "2026-09-01"),
-  ("dispatched/C5+B13", "LH777888", "", "blue backpack", "2026-12-28"),
-  ("found/B1", "", "OSL", "black suitcase", "2026-12-18"),
-  ("found/B2", "", "OSL", "black suitcase", "2026-12-19"),
-  ("found/B3", "", "OSL", "black suitcase", "2026-12-22"),
-  ("found/B4", "", "OSL", "black suitcase", "2026-12-23"),
-  ("found/B5", "", "OSL", "black suitcase", "2027-01-04"),
-  ("found/B6", "", "OSL", "black suitcase", ""),
-  ("found/B7", "23456", "OSL", "black suitcase", "2026-10-01"),
-  ("found/B8", "", "OSL", "black suitcase", ""),
-  ("found/B9", "", "OSL", "black suitcase", "2026-10-07"),
-  ("found/B10", "", "", "silver box", "2026-10-08"),
-  ("found/B11", "LH777888", "", "blue backpack", "2026-09-01"),
-  ("found/B12", "SK654321", "", "green duffel", "2026-09-01"),
-]
-
-// B8 was rejected before it had a date, and B12 after.
-const dated_rejections: List<(Text, Text)> = [
-  ("found/B8", "rejected/B8+C1.3fc9b3b140bfdd93.fab3e2d5f91ff957"),
-  ("found/B12", "rejected/B12+C2.f103275cd35d216a.f103275cd35d216a"),
-]
-
-// Writes those files, with notes such as "shelf 7" and "ref 103", and then gives B8 a date.
-fn with_dated_desk(scene: fn()) {
-  with_desk(() => {
-    for (path, tag, route, description, date) in dated_desk {
-      id = id_in(path)
-      note = if id[0] == 'B' { "shelf {id[1..]}" } else { "ref 10{id[1..]}" }
-      write_case(path, description, tag, route, date, note)
-    }
-
-    for (bag, name) in dated_rejections { link(bag, name) }
-    expect bags("amend B8 --date 2026-12-21") == "B8 is amended\n"
-    scene()
-  })
-}
-
 test "dates count in a ranking, and don't bring a rejected pairing back" with scenarios {
   with_dated_desk(() => {
     expect bags("suggest C1 --top 9") == """
@@ -1116,12 +912,6 @@ test "a claim is chased from 5 days, and compensated from 21" with scenarios {
     expect actions("--on 2027-01-29") == "C1 20 {chase}"
     expect actions("--on 2027-01-30") == "C1 21 compensate"
   })
-}
-
-// The rows that `due` prints for cases with no notes.
-fn actions(arguments: Str) -> Text {
-  rows = bags("due {arguments}").lines().filter(line => line[0] is 'B' | 'C')
-  rows.map(row => row.words().list().join(" ")).join(", ")
 }
 
 test "of one age, bags come before claims, and then the lower number" with scenarios {
@@ -1292,15 +1082,6 @@ test "a sweep judges the cases as recovery leaves them" with scenarios {
     expect run_command("sweep")
       == CommandResult { stdout: swept, stderr: "bags: {leftover.repair}\n" }
   })
-}
-
-// B1 and B3 may go, and C1 keeps B2.
-fn stock_shelf() {
-  for bag in ["pram --tag 111111", "skis --tag 222222", "cot --tag 333333"] {
-    _ = bags("found {bag} --date 2026-01-09")
-  }
-
-  _ = bags("claim skis --tag 222222")
 }
 
 const swept_shelf = "claimed/C1 found/B2 withdrawn/B1 withdrawn/B3"
@@ -1526,12 +1307,6 @@ test "a swept bag and a withdrawn claim go back to work" with scenarios {
   })
 }
 
-// The first two columns of each suggestion.
-fn suggested(arguments: Str) -> Text {
-  report = bags("suggest {arguments}")
-  report.lines()[1..].map(line => line.words().list()[..2].join(" ")).join(", ")
-}
-
 test "a rejected pairing comes back only while its details differ" with scenarios {
   id = each("B1", "C1")
   with_desk(() => {
@@ -1684,24 +1459,6 @@ test "a cancellation rejects the details that the pair has by then" with scenari
   })
 }
 
-// Each command that writes, and the links that it starts from.
-table Write | command: Str                  | start: Str {
-  file      | "found cot --id B3"           | ""
-  amend     | "amend B1 --description skis" | ""
-  reject    | "reject B1 C1"                | ""
-  withdraw  | "withdraw C1"                 | ""
-  discard   | "withdraw B1"                 | ""
-  confirm   | "match B1 C1"                 | ""
-  dispatch  | "dispatch B1 C1"              | "matched/B1+C1 matched/C1+B1"
-  collect   | "handover B1 C1"              | "matched/B1+C1 matched/C1+B1"
-  deliver   | "handover B1 C1"              | "dispatched/B1+C1 dispatched/C1+B1"
-  cancel    | "cancel B1 C1"                | "matched/B1+C1 matched/C1+B1"
-  recall    | "cancel B1 C1"                | "dispatched/B1+C1 dispatched/C1+B1"
-  reopen    | "reopen C1"                   | "withdrawn/C1"
-  reshelve  | "reopen B1"                   | "withdrawn/B1"
-  retrieve  | "reopen B1"                   | "delivered/B1+C1 delivered/C1+B1"
-}
-
 test "no command changes a case whose file is damaged" with scenarios {
   (write, id) = (each(Write.all), each("B1", "C1"))
   if not write.command.contains(id) { return }
@@ -1786,7 +1543,7 @@ test "whatever fails, a case keeps its details, and one that's said to be waitin
 }
 
 test "what's done after an init that was cut short survives a power cut" with scenarios {
-  scenarios.run(main, autostart: false, () => {
+  with_machine(() => {
     simulate(only: [:crash, :error], () => { _ = run_command("init") })
     if run_command("list").exit_code == 2 { _ = bags("init") }
     for command in ["found pram", "claim pram", "reject B1 C1"] { _ = bags(command) }
@@ -1854,8 +1611,6 @@ test "whenever a supervisor swaps the desk, a command's change is on the new one
   })
 }
 
-// A model of the desk, from the spec's words. Every case is a pram, so any pairing that hasn't been
-// rejected is suggested.
 type Few = Int where 1 <= it <= 2
 type Verb = confirm | confirm_anyway | reject | cancel | dispatch | handover
 
