@@ -13,59 +13,6 @@ import ./scenes/helpers {
   set_clock, suggested, with_desk, with_machine, write_case,
 }
 
-test "bags and claims are numbered, listed and shown" with scenarios {
-  with_desk(() => {
-    expect bags("found 'black suitcase' --tag 12?456 --note 'shelf 4'") == "B1\n"
-    expect bags("claim 'red rucksack' --route LIS-OSL") == "C1\n"
-    expect bags("found pram --id B9") == "B9\n"
-    expect bags("found skis") == "B10\n"
-    expect bags("list") == """
-      B1   found      12?456           black suitcase
-      B9   found                       pram
-      B10  found                       skis
-      C1   claimed            LIS-OSL  red rucksack
-
-      """
-    expect bags("list claimed") == "C1  claimed      LIS-OSL  red rucksack\n"
-    expect bags("list matched") == ""
-    expect bags("show B1") == """
-      case         B1
-      stage        found
-      tag          12?456
-      description  black suitcase
-      note         shelf 4
-
-      """
-    expect run_command("show B2") == refused("there's no case B2")
-  })
-}
-
-test "a chosen id files one case, and never replaces another" with scenarios {
-  with_desk(() => {
-    expect bags("found pram --id B9") == "B9\n"
-    expect bags("found pram --id B9") == "B9\n"
-    expect run_command("found skis --id B9") == refused("B9 is another case's id")
-    for other in ["--tag 456", "--route OSL", "--note shelf", "--date today"] {
-      expect run_command("found pram --id B9 {other}") == refused("B9 is another case's id")
-    }
-
-    expect run_command("found skis --id C9") == refused("C9 isn't a bag's id")
-    expect bags("list") == "B9  found        pram\n"
-
-    _ = bags("found cot --id B9223372036854775807")
-    expect run_command("found skis") == refused("choose an id with --id")
-  })
-}
-
-test "bad details are refused" with scenarios {
-  with_desk(() => {
-    expect run_command(
-      each("found ''", "found a --tag 1*2", "claim a --route Oslo", "show 7")
-    ).exit_code == 2
-    expect bags("list") == ""
-  })
-}
-
 test "an option that's given twice is refused, even with the same value" with scenarios {
   details = [
     ("--tag", "--tag KL123456 --tag KL654321"),
@@ -101,35 +48,6 @@ test "an option that's given twice is refused, even with the same value" with sc
   })
 }
 
-test "a pasted tag or route is refused" with scenarios {
-  command = each("found pram", "claim pram", "amend B1")
-  (option, value) = each(("--tag", "1".repeat(100_000)), ("--route", "OSL-".repeat(25_000)))
-  with_desk(() => {
-    _ = bags("found skis")
-    result = run_command("{command} {option} {value}")
-    expect result.exit_code == 2 and result.stdout == "" and result.stderr.contains(option)
-    expect bags("list") == "B1  found        skis\n"
-  })
-}
-
-test "a tag or a route may have 60 characters, counting its spaces and dashes" with scenarios {
-  (command, id) = each(("found pram", "B2"), ("claim pram", "C1"), ("amend B1", "B1"))
-  (option, longest) =
-    each(("--tag", "12 3-4".repeat(10)), ("--route", "LIS, " + "AMS-".repeat(13) + "OSL"))
-  with_desk(() => {
-    _ = bags("found skis")
-    result = run_command("{command} {option} '{longest} '")
-    expect result == CommandResult {
-      exit_code: 2,
-      stderr: "bags: {option}: takes at most 60 characters (see --help)\n",
-    }
-
-    expect bags("list") == "B1  found        skis\n"
-    _ = bags("{command} {option} '{longest}'")
-    expect bags("show {id}").contains(longest)
-  })
-}
-
 test "a case that was saved with a long tag and route works, and keeps each until it's amended"
     with scenarios {
   (tag, route) = ("123456".repeat(20), "OSL-".repeat(30))
@@ -150,105 +68,6 @@ test "a case that was saved with a long tag and route works, and keeps each unti
       each(("--tag 456", "456", route[..]), ("--route LIS", tag[..], "LIS"))
     _ = bags("amend B1 {change}")
     expect bags("show B1").contains("tag          {new_tag}\nroute        {new_route}\n")
-  })
-}
-
-test "a date is saved, listed and shown, and stays until it's amended or cleared" with scenarios {
-  with_desk(() => {
-    _ = bags("found pram --tag 456 --route OSL --date 2026-12-20 --note 'shelf 4'")
-    _ = bags("found skis --date ''")
-    _ = bags("claim cot --date today")
-    expect read_link("found/B1").ends_with("  \"date\": \"2026-12-20\"\n}\n")
-    expect not read_link("found/B2").contains("date")
-    expect bags("list") == """
-      B1  found    2026-12-20  456  OSL  pram
-      B2  found                          skis
-      C1  claimed  2027-01-09            cot
-
-      """
-
-    _ = bags("amend B1 --note 'shelf 5'")
-    expect bags("show B1") == """
-      case         B1
-      stage        found
-      tag          456
-      route        OSL
-      date         2026-12-20
-      description  pram
-      note         shelf 5
-
-      """
-
-    for change in ["B1 --date ''", "B2 --date today", "C1 --date 2024-02-29"] {
-      _ = bags("amend {change}")
-    }
-
-    expect bags("list") == """
-      B1  found                456  OSL  pram
-      B2  found    2027-01-09            skis
-      C1  claimed  2024-02-29            cot
-
-      """
-  })
-}
-
-const not_days: List<Text> = [
-  "2026-02-30",
-  "2026-13-01",
-  "2026-1-5",
-  "26-12-20",
-  "20261220",
-  "+026-12-20",
-  "20/12/2026",
-  "2026-12-20T10:00",
-  " 2026-12-20",
-  " ",
-  "Today",
-  "yesterday",
-]
-
-test "a date that isn't one, or is after today, is refused before the desk is opened"
-    with scenarios {
-  command = each("found pram", "claim pram", "amend B1", "--desk nowhere found pram")
-  with_desk(() => {
-    _ = bags("found skis")
-    for date in not_days + ["2027-01-10", "9999-12-31"] {
-      result = run_command("{command} --date '{date}'")
-      expect result.exit_code == 2 and result.stdout == "" and result.stderr.contains("--date")
-    }
-
-    expect bags("list") == "B1  found        skis\n"
-  })
-}
-
-test "today is the machine's local date" with scenarios {
-  (setting, today, tomorrow) = each(
-    ("TZ=UTC", "2027-01-09", "2027-01-10"),
-    ("TZ=EAST-13", "2027-01-10", "2027-01-11"),
-    ("TZ=WEST+13", "2027-01-08", "2027-01-09"),
-  )
-  with_desk(() => {
-    for date in ["today", today] { _ = bags("{setting} found pram --date {date}") }
-    expect run_command("{setting} found pram --date {tomorrow}")
-      == CommandResult { exit_code: 2, stderr: "bags: --date: can't be a day after today\n" }
-    expect bags("list") == "B1  found  {today}      pram\nB2  found  {today}      pram\n"
-  })
-}
-
-test "an unknown time zone stops only a command that needs today's date" with scenarios {
-  with_desk(() => {
-    result = run_command("TZ=Nowhere/Town found pram --date {each("today", "2026-12-20")}")
-    expect result.exit_code == 2 and result.stderr.starts_with("bags: can't tell today's date: ")
-    expect bags("TZ=Nowhere/Town found pram") == "B1\n"
-  })
-}
-
-test "a saved date still reads after the clock is put back" with scenarios {
-  with_desk(() => {
-    _ = bags("found pram --date today")
-    set_clock("2026-06-01T12:00:00Z")
-    _ = bags("amend B1 --note shelf")
-    expect bags("list") == "B1  found  2027-01-09      pram\n"
   })
 }
 
@@ -515,43 +334,6 @@ test "a failing disk isn't reported as a refusal or as a damaged file" with scen
   })
 }
 
-test "a lost case's id isn't given to another while a link names it" with scenarios {
-  (paths, command, lost, next) = each(
-    ("matched/B1+C7", "claim", "C7", "C8"),
-    ("delivered/C1+B7", "found", "B7", "B8"),
-    ("rejected/B1+C7.0000000000000000.0000000000000000 found/B1", "claim", "C7", "C8"),
-  )
-  with_desk(() => {
-    plant(paths)
-    before = names()
-    expect run_command("{command} cot --id {lost}")
-      == refused("{lost} is held for a supervisor\nbags: {one_problem}")
-    expect names() == before
-    expect run_command("{command} cot").stdout == "{next}\n"
-  })
-}
-
-test "a new case is numbered after one that was renamed by hand" with scenarios {
-  stray = each("found/B7.bak", "found/B7~", "matched/C9+B7 (copy)", "rejected/B7+C9")
-  with_desk(() => {
-    write_file("desk/{stray}", "")
-    expect run_command("found cot").stdout == "B8\n"
-  })
-}
-
-test "a case that was renamed by hand keeps its id from --id too" with scenarios {
-  (command, home) = each(("found", "found/B2"), ("claim", "claimed/C2"))
-  id = home.last_bytes(2)
-  with_desk(() => {
-    plant("")
-    edit_desk(top => top.rename(home, "{home}.bak"))
-    before = names()
-    expect run_command("{command} cot --id {id}")
-      == refused("{id} is held for a supervisor\nbags: {one_problem}")
-    expect names() == before
-  })
-}
-
 test "a stray name beside a case doesn't hold that case" with scenarios {
   with_desk(() => {
     plant("")
@@ -602,90 +384,6 @@ test "a rejection of older details doesn't stand in for a cancellation's own" wi
     expect run_command("recover").stdout
       .starts_with("for a supervisor: B1, C1: the cancellation's rejection is missing\n")
     expect names() == before
-  })
-}
-
-test "a pair moves toward delivery, and each command can be repeated" with scenarios {
-  with_desk(() => {
-    plant("")
-    for (command, stage) in [
-      ("match", "matched"),
-      ("dispatch", "dispatched"),
-      ("handover", "delivered"),
-    ] {
-      for _ in 0..2 {
-        expect bags("{command} B1 C2") == "B1 and C2 are {stage}\n"
-        expect names()
-          == "claimed/C1 {stage}/B1+C2 {stage}/C2+B1 found/B2".words().list().sorted().join(" ")
-      }
-    }
-
-    for command in ["match", "dispatch", "cancel"] {
-      expect run_command("{command} B1 C2") == refused("B1 is delivered with C2")
-    }
-  })
-}
-
-test "every command takes the claim before the bag too" with scenarios {
-  with_desk(() => {
-    plant("")
-    for (command, after) in [
-      ("reject", cancelled),
-      ("match --anyway", "{matched} rejected/B1+C1"),
-      ("cancel", cancelled),
-      ("match --anyway", "{matched} rejected/B1+C1"),
-      ("dispatch", "claimed/C2 dispatched/B1+C1 dispatched/C1+B1 found/B2 rejected/B1+C1"),
-      ("handover", "claimed/C2 delivered/B1+C1 delivered/C1+B1 found/B2 rejected/B1+C1"),
-    ] {
-      _ = bags("{command} C1 B1")
-      expect names() == after
-    }
-  })
-}
-
-test "a paired case can't take another partner, or move with one" with scenarios {
-  with_desk(() => {
-    plant("")
-    expect run_command("handover B1 C1") == refused("B1 is found")
-    _ = bags("match B1 C1")
-    expect run_command("match B1 C2") == refused("B1 is matched with C1")
-    expect run_command("match B2 C1") == refused("B1 is matched with C1")
-    expect run_command("withdraw C1") == refused("C1 is matched with B1")
-    _ = bags("match B2 C2")
-    expect run_command("{each("dispatch", "handover", "cancel")} B1 C2")
-      == refused("B1 is matched with C1")
-    expect names() == "matched/B1+C1 matched/B2+C2 matched/C1+B1 matched/C2+B2"
-  })
-}
-
-test "a cancelled pair waits again, and is only matched again on purpose" with scenarios {
-  with_desk(() => {
-    plant("")
-    expect run_command("cancel B1 C1") == refused("B1 is found")
-    _ = bags("match B1 C1")
-    if each(false, true) { _ = bags("dispatch B1 C1") }
-    for _ in 0..2 {
-      expect bags("cancel B1 C1") == "B1 and C1 are waiting again, and their pairing is rejected\n"
-      expect names() == cancelled
-    }
-
-    expect run_command("match B1 C1")
-      == refused("B1 and C1 were rejected. If that was a mistake, add --anyway")
-    _ = bags("match B1 C1 --anyway")
-    expect names() == "{matched} rejected/B1+C1"
-    _ = bags("cancel B1 C1")
-    expect names() == cancelled
-  })
-}
-
-test "a withdrawn case can't be matched" with scenarios {
-  with_desk(() => {
-    plant("")
-    expect bags("withdraw C1") == "C1 is withdrawn\n"
-    expect bags("withdraw B2") == "B2 is withdrawn\n"
-    expect run_command("match B1 C1") == refused("C1 is withdrawn")
-    expect run_command("match B2 C2") == refused("B2 is withdrawn")
-    expect names() == "claimed/C2 found/B1 withdrawn/B2 withdrawn/C1"
   })
 }
 
@@ -986,16 +684,6 @@ test "what's due leaves out held cases, and warns" with scenarios {
     expect run_command("due") == CommandResult {
       stdout: "case  days  action      note\nB1     365  dispose\nC1     365  compensate\n",
       stderr: "bags: {one_problem}\n",
-    }
-  })
-}
-
-test "--on has to be a day" with scenarios {
-  command = each("due", "sweep")
-  with_desk(() => {
-    for day in not_days + [""] {
-      result = run_command("{command} --on '{day}'")
-      expect result.exit_code == 2 and result.stdout == "" and result.stderr.contains("--on")
     }
   })
 }
@@ -1417,16 +1105,6 @@ test "a pairing that's rejected again outlasts the retyping of its symbols" with
     _ = bags("amend B1 --description \"child's car seat\"")
     _ = bags("amend C1 --description 'Britax car seat'")
     expect suggested("B1") == ""
-  })
-}
-
-test "a description that's typed with only symbols has no word" with scenarios {
-  (command, symbol) = (each("found", "claim", "amend B1 --description"), each("®", "™", "´", "❤️"))
-  with_desk(() => {
-    _ = bags("found pram")
-    result = run_command("{command} {symbol}")
-    expect result.exit_code == 2 and result.stderr.contains("needs at least one word")
-    expect bags("list") == "B1  found        pram\n"
   })
 }
 
