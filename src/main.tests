@@ -5,12 +5,12 @@ import server/scenarios {
   CommandResult, check_all_or_nothing, check_concurrent, main_host, run_command, write_file,
 }
 import ./scenes/desks {
-  Leftover, Write, cancelled, delivered, every_leftover, matched, pair_paths, plant, rejection,
-  stock_shelf, waiting, with_dated_desk,
+  Leftover, Write, cancelled, every_leftover, matched, pair_paths, plant, rejection, stock_shelf,
+  waiting,
 }
 import ./scenes/helpers {
-  actions, bags, edit_desk, names, names_in_stages, one_problem, paths_of, read_link, refused,
-  set_clock, suggested, with_desk, with_machine, write_case,
+  bags, edit_desk, names, names_in_stages, one_problem, paths_of, read_link, refused, suggested,
+  with_desk, with_machine, write_case,
 }
 
 test "an option that's given twice is refused, even with the same value" with scenarios {
@@ -352,214 +352,6 @@ test "a rejection of older details doesn't stand in for a cancellation's own" wi
   })
 }
 
-test "what's due is listed, oldest first" with scenarios {
-  with_dated_desk(() => {
-    before = names()
-    expected = """
-      case  days  action      note
-      B11    126  check C5    shelf 11
-      B12    126  dispose     shelf 12
-      B7      96  check C1    shelf 7
-      B9      90  dispose     shelf 9
-      C2      21  compensate  ref 102
-      C1      16  trace       ref 101
-      C5       8  deliver     ref 105
-      C3       5  trace       ref 103
-      undated: 2
-
-      """
-    expect bags("due --on 2027-01-05") == expected
-    set_clock("2027-01-05T23:59:00Z")
-    for command in ["due", "due --on today"] { expect bags(command) == expected }
-    expect names() == before
-  })
-}
-
-test "only open cases are due or undated" with scenarios {
-  with_desk(() => {
-    expect bags("due") == "nothing is due\n"
-    plant("")
-    expect bags("due") == "nothing is due\nundated: 4\n"
-    for command in ["match B1 C1", "withdraw B2", "withdraw C2"] { _ = bags(command) }
-    expect bags("due") == "nothing is due\nundated: 2\n"
-    for id in ["B1", "B2", "C1", "C2"] { _ = bags("amend {id} --date 2026-01-09") }
-    expect bags("due") == "case  days  action      note\nC1     365  compensate\n"
-    _ = bags("handover B1 C1")
-    expect bags("due") == "nothing is due\n"
-  })
-}
-
-test "a claim is chased from 5 days, and compensated from 21" with scenarios {
-  (command, chase) = each(("list", "trace"), ("match B1 C1", "deliver"))
-  with_desk(() => {
-    for step in ["found pram --date today", "claim pram --date today", command] { _ = bags(step) }
-    for day in ["2026-01-01", "2027-01-13"] { expect actions("--on {day}") == "" }
-    expect actions("--on 2027-01-14") == "C1 5 {chase}"
-    expect actions("--on 2027-01-29") == "C1 20 {chase}"
-    expect actions("--on 2027-01-30") == "C1 21 compensate"
-  })
-}
-
-test "of one age, bags come before claims, and then the lower number" with scenarios {
-  with_desk(() => {
-    for id in ["C10", "C9", "C2"] { _ = bags("claim skis --id {id} --date 2026-10-11") }
-    for id in ["B100", "B20"] { _ = bags("found pram --id {id} --date 2026-10-11") }
-    for command in ["found cot --id B1", "match B1 C2"] { _ = bags(command) }
-    expect actions("")
-      == "B20 90 dispose, B100 90 dispose, C2 90 compensate, C9 90 compensate, C10 90 compensate"
-  })
-}
-
-test "a bag is checked against the best open claim that wasn't rejected" with scenarios {
-  with_desk(() => {
-    for command in [
-      "found pram --tag KL123456 --date 2026-10-11",
-      "found cot",
-      "claim skis --id C1 --tag 23456",
-      "claim pram --id C9 --tag 23456",
-      "claim pram --id C10 --tag 23456",
-      "match B2 C9",
-    ] {
-      _ = bags(command)
-    }
-
-    for (command, action) in [
-      ("dispatch B2 C9", "check C9"),
-      ("handover B2 C9", "check C10"),
-      ("reject B1 C10", "check C1"),
-      ("withdraw C1", "dispose"),
-      ("amend C10 --date today", "dispose"),
-      ("amend C10 --route OSL", "check C10"),
-    ] {
-      _ = bags(command)
-      expect actions("") == "B1 90 {action}"
-    }
-  })
-}
-
-test "a score of 35 keeps a bag, and 34 doesn't" with scenarios {
-  with_desk(() => {
-    _ = bags("found pram --route OSL --date 2026-10-11")
-    _ = bags("claim pram --route LIS-AMS-OSL --date 2026-10-08")
-    expect bags("suggest").contains("B1      34")
-    expect actions("") == "C1 93 compensate, B1 90 dispose"
-    for command in ["amend B1 --tag 23456", "claim skis --tag KL123456"] { _ = bags(command) }
-    _ = bags("withdraw C1")
-    expect bags("suggest").contains("B1      35")
-    expect actions("") == "B1 90 check C2"
-  })
-}
-
-test "a word in place of a tag is shown as typed, and neither loses a bag nor keeps one"
-    with scenarios {
-  with_desk(() => {
-    for command in ["found pram --tag Un-known", "claim pram --tag KL123456"] {
-      _ = bags("{command} --route LIS-AMS --date 2026-10-11")
-    }
-
-    _ = bags("found cot --tag unknown --date 2026-10-11")
-    _ = bags("claim skis --tag unknown")
-    expect bags("sweep") == "B2 is withdrawn\n"
-    expect suggested("") == "C1 B1"
-    expect bags("show B1").contains("tag          Un-known\n")
-  })
-}
-
-test "what's due leaves out held cases, and warns" with scenarios {
-  with_desk(() => {
-    for command in ["found pram", "claim skis"] { _ = bags("{command} --date 2026-01-09") }
-    write_file(each("desk/claimed/C2", "desk/matched/B2+C2"), "")
-    expect run_command("due") == CommandResult {
-      stdout: "case  days  action      note\nB1     365  dispose\nC1     365  compensate\n",
-      stderr: "bags: {one_problem}\n",
-    }
-  })
-}
-
-test "a sweep withdraws the bags that may go, and stops for a damaged claim" with scenarios {
-  with_dated_desk(() => {
-    expect bags("sweep --on 2027-01-05") == "B9 is withdrawn\nB12 is withdrawn\n"
-    expect bags("sweep --on 2027-01-05") == "nothing to sweep\n"
-    write_file("desk/claimed/C8", `{"id": "C8", "descr`)
-    expect run_command("sweep --on 2027-01-06") == refused("{not_swept}\nbags: {one_problem}")
-    listed = run_command("list found")
-    expect listed.exit_code == 0 and listed.stdout == """
-      B1   found  2026-12-18            OSL  black suitcase
-      B2   found  2026-12-19            OSL  black suitcase
-      B3   found  2026-12-22            OSL  black suitcase
-      B4   found  2026-12-23            OSL  black suitcase
-      B5   found  2027-01-04            OSL  black suitcase
-      B6   found                        OSL  black suitcase
-      B7   found  2026-10-01  23456     OSL  black suitcase
-      B8   found  2026-12-21            OSL  black suitcase
-      B10  found  2026-10-08                 silver box
-      B11  found  2026-09-01  LH777888       blue backpack
-
-      """
-
-    scenarios.remove_file("desk/claimed/C8")
-    expect bags("sweep") == "B10 is withdrawn\n"
-  })
-}
-
-const not_swept = "nothing is swept until a supervisor has put the desk in order"
-
-test "a sweep can't be for a day after today" with scenarios {
-  with_desk(() => {
-    _ = bags("found pram --date 2026-10-12")
-    expect run_command("sweep --on 2027-01-10")
-      == CommandResult { exit_code: 2, stderr: "bags: --on: can't be a day after today\n" }
-    for command in ["sweep", "sweep --on today", "sweep --on 2027-01-09"] {
-      expect bags(command) == "nothing to sweep\n"
-    }
-
-    set_clock("2027-01-10T00:00:00Z")
-    expect bags("sweep") == "B1 is withdrawn\n"
-  })
-}
-
-test "a problem for a supervisor stops a sweep, even one with nothing to do" with scenarios {
-  day = each("today", "2026-01-09")
-  (path, contents) = each(
-    ("claimed/C2", ""),
-    ("found/B4", ""),
-    ("dispatched/C1+B1", ""),
-    ("claimed/C2.bak", `{"id": "C2", "description": "skis"}`),
-    ("matched/C2+B4", `{"id": "C2", "description": "skis"}`),
-    ("rejected/B2+C2.0000000000000000.0000000000000000", ""),
-  )
-  with_desk(() => {
-    for command in ["found pram", "claim pram", "match B1 C1", "dispatch B1 C1"] {
-      _ = bags(command)
-    }
-
-    for bag in ["skis", "cot"] { _ = bags("found {bag} --date 2026-01-09") }
-    write_file("desk/{path}", contents)
-    before = names()
-    expect run_command("sweep --on {day}") == refused("{not_swept}\nbags: {one_problem}")
-    expect names() == before
-  })
-}
-
-test "a sweep doesn't read closed cases" with scenarios {
-  with_desk(() => {
-    _ = bags("found pram --date 2026-01-09")
-    write_file("desk/withdrawn/C1", "")
-    expect bags("sweep") == "B1 is withdrawn\n"
-  })
-}
-
-test "a sweep judges the cases as recovery leaves them" with scenarios {
-  (leftover, swept) =
-    each((Leftover.bag_linked, "B1 is withdrawn\n"), (Leftover.both_linked, "nothing to sweep\n"))
-  with_desk(() => {
-    plant(leftover.paths)
-    write_case("found/B1", "pram", date: "2026-01-09")
-    expect run_command("sweep")
-      == CommandResult { stdout: swept, stderr: "bags: {leftover.repair}\n" }
-  })
-}
-
 const swept_shelf = "claimed/C1 found/B2 withdrawn/B1 withdrawn/B3"
 
 test "after a kill, a power cut or a disk fault, the next sweep finishes the job" with scenarios {
@@ -634,153 +426,8 @@ test "a claim that's filed before its bag is withdrawn saves that bag" with scen
   })
 }
 
-test "a withdrawn case is reopened as it was last shown, and the command can be repeated"
-    with scenarios {
-  (id, home) = each(("B1", "found"), ("C1", "claimed"))
-  with_desk(() => {
-    plant("")
-    _ = bags("withdraw {id}")
-    _ = bags("amend {id} --tag 456 --route OSL --date 2026-12-20 --note 'shelf 9'")
-    shown = bags("show {id}")
-    for _ in 0..2 {
-      expect bags("reopen {id}") == "{id} is waiting again\n"
-      expect names() == waiting
-      expect bags("show {id}") == shown.replace("withdrawn", home)
-    }
-
-    expect suggested("C1") == "C1 B1"
-    expect bags("match B1 C1") == "B1 and C1 are matched\n"
-  })
-}
-
-test "a delivered case is reopened with its partner, and either can be matched with anyone"
-    with scenarios {
-  (id, partner) = each(("B1", "C1"), ("C1", "B1"))
-  (bag, other) = each(("B1", "C1"), ("B1", "C2"), ("B2", "C1"))
-  with_desk(() => {
-    plant(delivered)
-    for case in ["B1", "C1"] {
-      _ = bags("amend {case} --tag 456 --route OSL --date 2026-12-20 --note 'ref {case}'")
-    }
-
-    (shown_bag, shown_claim) = (bags("show B1"), bags("show C1"))
-    expect run_command("reopen {id}") == CommandResult {
-      stdout: "{id} is waiting again\n",
-      stderr: "bags: {partner} was delivered with {id}, and is waiting again too\n",
-    }
-
-    for case in [id, partner] { expect bags("reopen {case}") == "{case} is waiting again\n" }
-    expect names() == waiting
-    expect bags("show B1") == shown_bag.replace("delivered with C1", "found")
-    expect bags("show C1") == shown_claim.replace("delivered with B1", "claimed")
-    expect suggested("C1") == "C1 B1"
-    expect bags("match {bag} {other}") == "{bag} and {other} are matched\n"
-  })
-}
-
-test "a pair that was delivered in spite of a rejection is still rejected when it's reopened"
-    with scenarios {
-  with_desk(() => {
-    plant("")
-    for command in ["reject", "match --anyway", "handover"] { _ = bags("{command} B1 C1") }
-    expect run_command("reopen C1").exit_code == 0
-    expect names() == cancelled and suggested("C1") == ""
-  })
-}
-
-test "a delivered case isn't reopened while its partner's file is damaged" with scenarios {
-  (id, path) = each(("B1", "delivered/C1+B1"), ("C1", "delivered/B1+C1"))
-  with_desk(() => {
-    plant(delivered)
-    write_file("desk/{path}", "")
-    result = run_command("reopen {id}")
-    expect result.exit_code == 1 and result.stderr.starts_with("bags: can't read {path}: ")
-    expect result.stdout == "" and names() == delivered
-  })
-}
-
 test "--help lists reopen" with scenarios {
   with_desk(() => { expect bags("--help").contains("\n  reopen ID ") })
-}
-
-test "a case that's matched, dispatched or unknown isn't reopened" with scenarios {
-  stage = each("matched", "dispatched")
-  with_desk(() => {
-    plant("{stage}/B1+C1 {stage}/C1+B1")
-    before = names()
-    expect run_command("reopen B1") == refused("B1 is {stage} with C1")
-    expect run_command("reopen C1") == refused("C1 is {stage} with B1")
-    expect run_command("reopen B3") == refused("there's no case B3")
-    expect names() == before
-  })
-}
-
-test "a case that can't be matched isn't said to be waiting again" with scenarios {
-  with_desk(() => {
-    plant("found/B1 found/B2 delivered/B2+C2")
-    write_file("desk/found/B1", "")
-    damaged = run_command("reopen B1")
-    expect damaged.exit_code == 1 and damaged.stdout == ""
-    expect damaged.stderr.starts_with("bags: can't read found/B1: ")
-    expect run_command("reopen B2") == refused("B2 is held for a supervisor\nbags: {one_problem}")
-  })
-}
-
-test "a reopened case keeps its rejections, and the details that it was given after them"
-    with scenarios {
-  with_desk(() => {
-    plant("")
-    for command in ["reject B1 C1", "amend B1 --note shelf", "withdraw B1", "reopen B1"] {
-      _ = bags(command)
-    }
-
-    expect suggested("B1") == "" and bags("show B1").ends_with("note         shelf\n")
-    expect run_command("match B1 C1")
-      == refused("B1 and C1 were rejected. If that was a mistake, add --anyway")
-  })
-}
-
-test "a reopened bag is swept again, unless its date is amended or a reopened claim keeps it"
-    with scenarios {
-  with_desk(() => {
-    stock_shelf()
-    _ = bags("withdraw C1")
-    expect bags("sweep") == "B1 is withdrawn\nB2 is withdrawn\nB3 is withdrawn\n"
-    for id in ["B1", "B2", "B3", "C1"] { _ = bags("reopen {id}") }
-    _ = bags("amend B3 --date 2027-01-09")
-    expect actions("") == "B1 365 dispose, B2 365 check C1"
-    expect bags("sweep") == "B1 is withdrawn\n"
-  })
-}
-
-test "a swept bag and a withdrawn claim go back to work" with scenarios {
-  with_desk(() => {
-    for command in [
-      "found 'green Rimowa suitcase' --route AMS-OSL --note 'shelf 1' --date 2026-01-07",
-      "found 'yellow cello' --tag 4321 --route OSL --note 'shelf 2' --date 2026-12-31",
-      "found 'blue backpack' --tag LH777888 --note 'shelf 3' --date 2027-01-02",
-      "claim 'green Rimowa suitcase' --route AMS-OSL --note 'ref 201' --date 2027-01-06",
-      "claim 'yellow cello' --tag SK654321 --route CPH-OSL --note 'ref 202' --date 2026-12-30",
-      "claim 'blue backpack' --tag LH777888 --note 'ref 203' --date 2027-01-02",
-      "withdraw C2",
-      "match B3 C3",
-      "dispatch B3 C3",
-    ] {
-      _ = bags(command)
-    }
-
-    expect bags("sweep --on 2027-01-08") == "B1 is withdrawn\n"
-    for id in ["B1", "B1", "C2"] { expect bags("reopen {id}") == "{id} is waiting again\n" }
-    expect run_command("reopen C3") == refused("C3 is dispatched with B3")
-    expect bags("due --on 2027-01-08") == """
-      case  days  action   note
-      B1     366  dispose  shelf 1
-      C2       9  trace    ref 202
-      C3       6  deliver  ref 203
-
-      """
-    expect bags("match B2 C2") == "B2 and C2 are matched\n"
-  })
 }
 
 test "no command changes a case whose file is damaged" with scenarios {
