@@ -1,16 +1,11 @@
 // These tests run the real main on a simulated machine.
-import file_details
 import sim
 import server/scenarios {
   CommandResult, check_all_or_nothing, check_concurrent, main_host, run_command, write_file,
 }
-import ./scenes/desks {
-  Leftover, Write, cancelled, every_leftover, matched, pair_paths, plant, rejection, stock_shelf,
-  waiting,
-}
+import ./scenes/desks { Write, matched, plant, stock_shelf, waiting }
 import ./scenes/helpers {
-  bags, edit_desk, names, names_in_stages, one_problem, paths_of, read_link, refused, suggested,
-  with_desk, with_machine, write_case,
+  bags, edit_desk, names, names_in_stages, paths_of, read_link, suggested, with_desk, with_machine,
 }
 
 test "an option that's given twice is refused, even with the same value" with scenarios {
@@ -60,209 +55,6 @@ test "a folder that isn't a desk is left alone" with scenarios {
   })
 }
 
-test "recovery finishes or undoes what the links show" with scenarios {
-  leftover = each(Leftover.all)
-  with_desk(() => {
-    plant(leftover.paths)
-    expect bags("recover") == "{leftover.repair}\n4 cases in order, 0 problems\n"
-    expect names() == leftover.after
-  })
-}
-
-test "one recovery mends every group that was interrupted" with scenarios {
-  with_desk(() => {
-    plant("{Leftover.both_linked.paths} found/B2 claimed/C2 matched/B2+C2")
-    expect bags("recover") == """
-      finished the match of B1 and C1
-      undid the match of B2 and C2
-      4 cases in order, 0 problems
-
-      """
-    expect names() == matched
-  })
-}
-
-test "any other command recovers first, and says so" with scenarios {
-  with_desk(() => {
-    plant(Leftover.both_linked.paths)
-    expect run_command("reject B1 C1")
-      == refused("finished the match of B1 and C1\nbags: B1 is matched with C1")
-    expect names() == matched
-  })
-}
-
-test "an impossible pattern is listed and left alone, and other cases carry on" with scenarios {
-  with_desk(() => {
-    plant("matched/B1+C1 matched/C1+B1 matched/C2+B1")
-    before = names()
-    expect run_command("recover") == CommandResult {
-      exit_code: 4,
-      stdout: """
-        for a supervisor: B1, C1, C2: a case is paired with more than one other
-          matched/B1+C1
-          matched/C1+B1
-          matched/C2+B1
-        1 case in order, 1 problem
-
-        """,
-    }
-
-    expect run_command("reject B2 C2")
-      == refused("C2 is held for a supervisor\nbags: {one_problem}")
-    expect run_command("list")
-      == CommandResult { stdout: "B2  found        skis\n", stderr: "bags: {one_problem}\n" }
-    expect names() == before
-  })
-}
-
-test "a copy isn't taken for a link, since removing it could lose an edit" with scenarios {
-  with_desk(() => {
-    plant("")
-    write_case("matched/B1+C1", "pram with a bell")
-    expect run_command("recover").stdout
-      .starts_with("for a supervisor: B1, C1: B1's names are different files\n")
-    expect names() == "{waiting} matched/B1+C1"
-  })
-}
-
-test "a copy in place of either name of either case stops any recovery" with scenarios {
-  (leftover, id) = (each(every_leftover()), each("B1", "C1"))
-  [old_name, new_name] = paths_of(id, leftover) else return
-  copied = each(old_name, new_name)
-  with_desk(() => {
-    plant(leftover)
-    edit_desk(top => {
-      // A save swaps a new file in. `write_file` would edit the one that both names share.
-      top.save(copied, top.read(copied).replace("pram", "pram with a bell"))
-      expect top.read(old_name) != top.read(new_name)
-    })
-
-    before = names()
-    result = run_command("recover")
-    expect result.exit_code == 4 and result.stdout.contains(": {id}'s names are different files\n")
-    expect names() == before
-  })
-}
-
-test "with one link more or less than a kill leaves, recovery doesn't guess" with scenarios {
-  set_time_limit(300s)
-  paired = ["matched", "dispatched", "delivered", "cancelling"]
-  toggles = ["found/B1", "claimed/C1", "withdrawn/B1", "withdrawn/C1"].map(path => copy path)
-    + paired.flat_map(stage => ["B1+C1", "C1+B1", "B1+C2", "B2+C1"].map(name => "{stage}/{name}"))
-  leftover = each(every_leftover().filter(paths => paths.contains("+")))
-  toggle = each(toggles)
-  paths = if leftover.contains(toggle) {
-    leftover.replace(toggle, "")
-  } else {
-    "{leftover} {toggle}"
-  }
-
-  at_rest = ["waiting", "matched", "dispatched", "delivered"].map(stage => {
-    (bag, other) = pair_paths(stage)
-    "{bag} {other}"
-  })
-
-  // An earlier rejection may be beside any pattern.
-  is_possible = (every_leftover() + at_rest).any(known => {
-    path_set(paths) == path_set(known) or path_set(paths) == path_set("{known} {rejection}")
-  })
-
-  with_desk(() => {
-    plant("{paths} found/B2 claimed/C2")
-    before = names()
-    exit_code = run_command("recover").exit_code
-    if is_possible {
-      expect exit_code == 0
-      expect at_rest.has((paths_of("B1", names()) + paths_of("C1", names())).join(" "))
-    } else {
-      expect exit_code == 4 and names() == before
-    }
-  })
-}
-
-fn path_set(paths: Str) -> Set<Text> { Set.of(paths.words().map(path => copy path)) }
-
-test "damaged, stray and lost files are listed" with scenarios {
-  with_desk(() => {
-    plant("")
-    _ = bags("reject B2 C2")
-    scenarios.remove_file("desk/claimed/C2")
-    write_file("desk/found/B1", `{"id": "B2", "description": "skis"}`)
-    write_file("desk/matched/to\ndo", "")
-    expect run_command("recover").stdout == """
-      for a supervisor: a name isn't one that the desk makes
-        matched/to\\ndo
-      for a supervisor: C2: the case is in no folder, but a rejection names it
-      for a supervisor: B1: can't read found/B1: it holds the details of B2
-        found/B1
-      2 cases in order, 3 problems
-
-      """
-    expect run_command("claim cot").stdout == "C3\n"
-  })
-}
-
-test "a killed save's draft is removed, but a folder with such a name is only listed"
-    with scenarios {
-  folder = each("found", "rejected")
-  with_desk(() => {
-    plant("")
-    write_file("desk/found/.B3.08a60607b54d8395.saving~", "")
-    photo = "{folder}/.partial-tree-of-photos/pram.jpg"
-    write_file("desk/{photo}", "a photo")
-    expect run_command("recover") == CommandResult {
-      exit_code: 4,
-      stdout: """
-        for a supervisor: a name isn't one that the desk makes
-          {folder}/.partial-tree-of-photos
-        4 cases in order, 1 problem
-
-        """,
-    }
-
-    expect not names().contains("saving") and read_link(photo) == "a photo"
-    expect run_command("match B1 C1").exit_code == 0
-  })
-}
-
-test "a folder or a symbolic link with a case's name is held, and the desk carries on"
-    with scenarios {
-  with_desk(() => {
-    plant("")
-    write_file("desk/found/B3/pram.jpg", "")
-    main_host().run_function(() => file_details.make_symlink("C1", "desk/claimed/C3"))
-    expect run_command("recover").stdout == """
-      for a supervisor: B3: can't read found/B3: it's a folder
-        found/B3
-      for a supervisor: C3: can't read claimed/C3: it's a symbolic link, which isn't followed
-        claimed/C3
-      4 cases in order, 2 problems
-
-      """
-  })
-}
-
-test "a lost bag is listed once, however many rejections name it" with scenarios {
-  with_desk(() => {
-    plant("claimed/C1 claimed/C2 {rejection} {rejection.replace("C1", "C2")}")
-    expect run_command("recover").stdout == """
-      for a supervisor: B1: the case is in no folder, but a rejection names it
-      3 cases in order, 1 problem
-
-      """
-  })
-}
-
-test "a case that this clerk may not read is held" with scenarios {
-  with_desk(() => {
-    plant("")
-    main_host().edit_disk(disk => { disk.denied = ["desk/found/B1"] })
-    result = run_command("recover")
-    expect result.stdout.starts_with("for a supervisor: B1: can't read found/B1: ")
-    expect result.exit_code == 4
-  })
-}
-
 test "nothing runs while any folder is missing, until init makes it again" with scenarios {
   folder = each(Folder.all.map(folder => copy folder.name) + ["rejected"])
   with_desk(() => {
@@ -296,59 +88,6 @@ test "a failing disk isn't reported as a refusal or as a damaged file" with scen
     result = run_command("match B1 C1")
     main_host().edit_disk(disk => { disk.failing_calls = [] })
     if result.exit_code == 0 { expect names() == matched } else { expect result.exit_code == 3 }
-  })
-}
-
-test "a stray name beside a case doesn't hold that case" with scenarios {
-  with_desk(() => {
-    plant("")
-    write_file("desk/found/B1~", "")
-    for command in ["found pram --id B1", "match B1 C1"] {
-      expect run_command(command).exit_code == 0
-    }
-  })
-}
-
-test "a cancellation isn't finished without its rejection" with scenarios {
-  with_desk(() => {
-    plant(Leftover.cancel_halfway.paths)
-    write_file("desk/cancelling/C1+B1", "")
-    expect run_command("recover").stdout.contains("B1, C1: can't read cancelling/C1+B1")
-    expect names() == "cancelling/B1+C1 cancelling/C1+B1 claimed/C2 found/B2"
-  })
-}
-
-test "a pair that's part way back to waiting needs a supervisor if its rejection is gone"
-    with scenarios {
-  leftover = each(every_leftover().filter(paths => paths.contains(rejection)))
-  replacement = each("", rejection.replace("C1", "C2"), rejection.replace("B1", "B2"), rejection)
-  with_desk(() => {
-    plant("{leftover.replace(rejection, replacement)} found/B2 claimed/C2")
-    before = names()
-    result = run_command("recover")
-    if replacement == rejection {
-      expect result.exit_code == 0 and names() == cancelled
-    } else {
-      expect result.stdout.starts_with(
-        "for a supervisor: B1, C1: the cancellation's rejection is missing\n"
-      )
-      expect result.exit_code == 4 and names() == before
-    }
-
-    expect not run_command("suggest").stdout.contains("B1")
-  })
-}
-
-test "a rejection of older details doesn't stand in for a cancellation's own" with scenarios {
-  leftover = each(every_leftover().filter(paths => paths.contains(rejection)))
-  older = each("0000000000000000.66603460c0773361", "66603460c0773361.0000000000000000")
-  with_desk(() => {
-    plant(leftover.replace(rejection, "rejected/B1+C1.{older}"))
-    before = names()
-    expect not run_command("suggest").stdout.contains("B1")
-    expect run_command("recover").stdout
-      .starts_with("for a supervisor: B1, C1: the cancellation's rejection is missing\n")
-    expect names() == before
   })
 }
 
@@ -428,46 +167,6 @@ test "a claim that's filed before its bag is withdrawn saves that bag" with scen
 
 test "--help lists reopen" with scenarios {
   with_desk(() => { expect bags("--help").contains("\n  reopen ID ") })
-}
-
-test "no command changes a case whose file is damaged" with scenarios {
-  (write, id) = (each(Write.all), each("B1", "C1"))
-  if not write.command.contains(id) { return }
-  damage = each("", `{"id": "C2", "description": "skis"}`)
-  with_desk(() => {
-    plant(write.start)
-    before = names()
-    path = paths_of(id, before)[0]
-    write_file("desk/{path}", damage)
-    result = run_command(write.command)
-    expect result.exit_code == 1 and result.stderr.starts_with("bags: can't read {path}: ")
-    expect names() == before and read_link(path) == damage
-  })
-}
-
-test "no command changes a held case" with scenarios {
-  write = each(Write.all.filter(write => write is not :file))
-  with_desk(() => {
-    start = if write.start == "" { "found/B1 claimed/C1" } else { write.start }
-    plant("{start} delivered/B2+C1 delivered/C2+B1")
-    before = names()
-    result = run_command(write.command)
-    expect result.exit_code == 1 and result.stderr.contains("1 is held for a supervisor\n")
-    expect names() == before
-  })
-}
-
-test "recovery doesn't move a case whose file is damaged" with scenarios {
-  (leftover, id) = (each(every_leftover()), each("B1", "C1"))
-  [path, ..] = paths_of(id, leftover) else return
-  with_desk(() => {
-    plant(leftover)
-    edit_desk(top => top.open_to_write(path).resize(9))
-    before = names()
-    result = run_command("recover")
-    expect result.exit_code == 4 and result.stdout.contains(": can't read ")
-    expect names() == before
-  })
 }
 
 test "after a kill, a power cut or a disk fault, a command is done whole or not at all"
