@@ -131,3 +131,10 @@ test "a case that was renamed by hand keeps its id from --id too" with scenarios
     expect names() == before
   })
 }
+
+test "a stray name only reserves an id that's set apart in it" with scenarios {
+  with_desk(() => {
+    for stray in ["B2.bak", "B30old"] { write_file("desk/found/{stray}", "") }
+    expect run_command("found cot").stdout == "B3\n"
+  })
+}

@@ -101,3 +101,17 @@ test "a sweep judges the cases as recovery leaves them" with scenarios {
       == CommandResult { stdout: swept, stderr: "bags: {leftover.repair}\n" }
   })
 }
+
+test "a bag that was once matched is only kept by the usual rule" with scenarios {
+  (tag, commands, swept) = each(
+    ("KL123456", ["dispatch B1 C1", "cancel B1 C1"], "B1 is withdrawn\n"),
+    ("KL123456", ["handover B1 C1", "reopen C1"], "nothing to sweep\n"),
+    ("", ["handover B1 C1", "reopen C1"], "B1 is withdrawn\n"),
+  )
+  with_desk(() => {
+    for command in ["found", "claim"] { _ = bags("{command} pram --tag '{tag}' --date 2026-09-01") }
+    _ = bags("match B1 C1")
+    for command in commands { expect run_command(command).exit_code == 0 }
+    expect bags("sweep") == swept
+  })
+}
