@@ -32,7 +32,7 @@ fn claim_action(days: Int, is_waiting: Bool) -> Action? {
 
 spec fn may_belong(bag: Candidate, other: Candidate, rejected: Set<Pairing>) -> Bool {
   scoring.score(bag.clues, other.clues).total() >= 35
-    and not pairings.is_rejected(rejected, bag.version, other.version)
+    and not pairings.is_rejected(rejected, bag.fingerprint, other.fingerprint)
 }
 
 // The best of the claims that this bag may belong to. A tie goes to the earlier one.
@@ -44,8 +44,8 @@ fn likely_owner(bag: Candidate, claims: [Candidate], rejected: Set<Pairing>) -> 
   var owner: Id? = none, best = score_to_keep - 1
   for other in claims {
     total = scoring.score(bag.clues, other.clues).total()
-    if total > best and not pairings.is_rejected(rejected, bag.version, other.version) {
-      owner = other.version.id
+    if total > best and not pairings.is_rejected(rejected, bag.fingerprint, other.fingerprint) {
+      owner = other.fingerprint.id
       best = total
     }
   }

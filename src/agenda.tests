@@ -1,5 +1,5 @@
 import ./links { Cases, Pair }
-import ./pairings { Version }
+import ./pairings { Fingerprint }
 import ./patterns { Side, Stage }
 
 // A model of `due`, from the ticket's words. Every case is a pram, which earns 30, and any two
@@ -79,7 +79,7 @@ fn agenda_of(all: [Drawn]) -> Agenda {
   for at, bag in all {
     for other_at, other in all {
       if bag.side is :bag and other.side is :claim and is_rejected(bag, other) {
-        rejected.add(Pairing.of(Version.of(cases[at].1), Version.of(cases[other_at].1)))
+        rejected.add(Pairing.of(Fingerprint.of(cases[at].1), Fingerprint.of(cases[other_at].1)))
       }
     }
   }

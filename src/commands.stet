@@ -8,7 +8,7 @@ import ./dates { TypedDate }
 import ./desk { Desk, Refusal, was_read }
 import ./details { Description, Details, Line, Route, Tag }
 import ./links { Cases, Folder, Id, Link, Pair }
-import ./pairings { Version }
+import ./pairings { Fingerprint }
 import ./patterns { Move, Side, Stage }
 import ./ranking { Candidate, Search, Top }
 
@@ -21,7 +21,7 @@ type TypedRoute = Route where it.size <= max_typed_size, "takes at most 60 chara
 
 // A saved description may be only a symbol that used to count as a word, but a typed one may not.
 type TypedDescription = Description
-  where not details.plain_words(it).is_empty(), "needs at least one word"
+  where not details.words(it).is_empty(), "needs at least one word"
 
 pub data NewCase {
   description: TypedDescription,  // colour, make, kind and marks
@@ -133,7 +133,7 @@ fn waiting_link(desk: Desk, id: Id) -> Link {
 
 // Rejections are looked up by the details that were read from a case's file.
 spec fn is_as_read(candidate: Candidate) -> Bool {
-  any Desk.read(_, _) returned details { candidate.version == Version.of(details) }
+  any Desk.read(_, _) returned details { candidate.fingerprint == Fingerprint.of(details) }
 }
 
 // The cases in a folder, lowest number first.

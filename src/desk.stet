@@ -7,7 +7,7 @@ import io
 import json
 import ./details { Details }
 import ./links { Cases, Folder, Id, Link, Pair }
-import ./pairings { Pairing, Version, rejected_folder }
+import ./pairings { Pairing, Fingerprint, rejected_folder }
 import ./patterns { Move, Pattern, Side, Stage, Step, only, read_pattern }
 import ./survey { Group }
 
@@ -243,15 +243,15 @@ fn Desk.pairing(self, pair: Pair, stage: Stage) -> Pairing {
       any Desk.read(_, _) returned claimed {
         bag.id == pair.id(:bag)
           and claimed.id == pair.id(:claim)
-          and result.bag_digest == Version.of(bag).digest
-          and result.claim_digest == Version.of(claimed).digest
+          and result.bag_digest == Fingerprint.of(bag).digest
+          and result.claim_digest == Fingerprint.of(claimed).digest
       }
     }
   }
 
   bag = @read(Cases.pair(pair).link(:bag, stage))
   claimed = @read(Cases.pair(pair).link(:claim, stage))
-  Pairing.of(Version.of(bag), Version.of(claimed))
+  Pairing.of(Fingerprint.of(bag), Fingerprint.of(claimed))
 }
 
 // Whether these two are rejected as they are now, read from their files in these stages.
@@ -262,7 +262,7 @@ pub fn Desk.is_rejected(self, pair: Pair, bag_stage: Stage, claim_stage: Stage) 
 
   bag = @read(Cases.pair(pair).link(:bag, bag_stage))
   claimed = @read(Cases.pair(pair).link(:claim, claim_stage))
-  pairings.is_rejected(@rejected, Version.of(bag), Version.of(claimed))
+  pairings.is_rejected(@rejected, Fingerprint.of(bag), Fingerprint.of(claimed))
 }
 
 // Whether these two have been rejected, with any details.

@@ -18,7 +18,7 @@ pub type Route = Text
 pub type Line = Text where is_one_line(it), "has to be one line, with no control characters"
 
 // A case that was saved with only a symbol such as ™ still has to open.
-pub type Description = Line where not words(it).is_empty(), "needs at least one word"
+pub type Description = Line where not legacy_words(it).is_empty(), "needs at least one word"
 
 pub data Details {
   id: Id,
@@ -44,9 +44,9 @@ pub fn airports(route: Str) -> List<Text> {
     .map(code => code.upper_ascii())
 }
 
-// The words in order, without capitals or punctuation. Some symbols count as words here, so compare
-// descriptions by `plain_words`. Saved cases and rejections depend on this, so it mustn't change.
-pub fn words(description: Str) -> List<Text> {
+// The words as the program first read them, when a symbol such as ™ could be a word or part of one.
+// Saved cases and rejections depend on this, so it mustn't change. New code should use `words`.
+pub fn legacy_words(description: Str) -> List<Text> {
   folded = unicode.nfc(unicode.fold_full(unicode.nfkc(description)))
   unicode
     .split_where(folded, char => char.is_space() or unicode.is_punctuation_or_symbol(char))
@@ -54,9 +54,9 @@ pub fn words(description: Str) -> List<Text> {
     .map(word => copy word)
 }
 
-// The words, where each symbol only sets them apart. The symbols go first, since normalizing would
-// turn ™ into letters and ´ into an accent.
-pub fn plain_words(description: Str) -> List<Text> {
+// The words in order, without capitals or punctuation. A symbol only sets them apart. The symbols
+// are taken out first, since normalizing would turn ™ into letters and ´ into an accent.
+pub fn words(description: Str) -> List<Text> {
   var plain = ""
   for grapheme in unicode.graphemes(description) {
     // These two kinds of emoji are built on a letter and on a digit.
@@ -71,7 +71,7 @@ pub fn plain_words(description: Str) -> List<Text> {
     if not symbol.is_empty() { plain.add(" ") }
   }
 
-  words(plain)
+  legacy_words(plain)
 }
 
 pub fn Details.encode(self) -> Text { json.pretty(json.encode(self)) + "\n" }

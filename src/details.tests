@@ -5,7 +5,7 @@ test "details read back as they were saved" (details: Details) {
 test "capitals, spacing and punctuation are dropped" {
   expect tag_characters("kl 12-34?6") == "KL1234?6"
   expect airports("lis-AMS, osl") == ["LIS", "AMS", "OSL"]
-  expect plain_words(" Black,  hard-shell CAFÉ bag!") == ["black", "hard", "shell", "café", "bag"]
+  expect words(" Black,  hard-shell CAFÉ bag!") == ["black", "hard", "shell", "café", "bag"]
 }
 
 test "a file with a bad field is refused" {
@@ -40,8 +40,7 @@ test "every symbol and punctuation mark only sets words apart" {
   expect symbols.size > 9000
   for symbol in symbols {
     // An emoji keyboard types U+FE0F after a symbol.
-    expect plain_words("{symbol}red{symbol}case{symbol}\u{fe0f} {symbol}\u{fe0f}")
-      == ["red", "case"]
+    expect words("{symbol}red{symbol}case{symbol}\u{fe0f} {symbol}\u{fe0f}") == ["red", "case"]
   }
 }
 
@@ -56,9 +55,9 @@ test "an emoji of several characters only sets words apart" {
     "1\u{fe0f}\u{20e3}",
     "ℹ\u{fe0f}",
   )
-  expect plain_words("red{emoji}case {emoji}") == ["red", "case"]
+  expect words("red{emoji}case {emoji}") == ["red", "case"]
 }
 
 test "a letter keeps its accents and marks, whichever form it's typed in" {
-  expect plain_words("cafe\u{301} ＲＥＤ ﬂap थैला") == ["café", "red", "flap", "थैला"]
+  expect words("cafe\u{301} ＲＥＤ ﬂap थैला") == ["café", "red", "flap", "थैला"]
 }

@@ -8,9 +8,9 @@ import ./links { Id, Link, Pair }
 
 pub const rejected_folder = "rejected"
 
-// One case, as its details were at some time. `older_digest` is the one that older versions of
-// this program saved, which only differs if the description has a symbol such as ™.
-pub data Version { id: Id, digest: u64, older_digest: u64 }
+// A case's id, and a digest of the details that count in a pairing. `legacy_digest` is the one that
+// this program saved while it used `legacy_words`. It only differs if there's a symbol such as ™.
+pub data Fingerprint { id: Id, digest: u64, legacy_digest: u64 }
 
 // Digests are saved in names, so a change to this would bring every rejected pairing back.
 fn digest_of(case: Details, words: [Text]) -> u64 {
@@ -20,20 +20,20 @@ fn digest_of(case: Details, words: [Text]) -> u64 {
   hash.be64(0) else panic("a hash has 32 bytes")
 }
 
-pub fn Version.of(case: Details) -> Version {
-  Version {
+pub fn Fingerprint.of(case: Details) -> Fingerprint {
+  Fingerprint {
     id: case.id,
-    digest: digest_of(case, details.plain_words(case.description)),
-    older_digest: digest_of(case, details.words(case.description)),
+    digest: digest_of(case, details.words(case.description)),
+    legacy_digest: digest_of(case, details.legacy_words(case.description)),
   }
 }
 
-fn Version.older(self) -> Version { Version { ..self, digest: @older_digest } }
+fn Fingerprint.legacy(self) -> Fingerprint { Fingerprint { ..self, digest: @legacy_digest } }
 
 pub data Pairing { pair: Pair, bag_digest: u64, claim_digest: u64 }
 
 // Takes a bag and a claim in either order.
-pub fn Pairing.of(one: Version, other: Version) -> Pairing {
+pub fn Pairing.of(one: Fingerprint, other: Fingerprint) -> Pairing {
   require one.id.side != other.id.side
 
   (bag, claimed) = if one.id.side is :bag { (one, other) } else { (other, one) }
@@ -45,33 +45,33 @@ pub fn Pairing.of(one: Version, other: Version) -> Pairing {
 }
 
 // So a rejection holds whether a search starts from the bag or from the claim.
-pub proof fn a_pairing_is_the_same_from_both_sides(one: Version, other: Version) {
+pub proof fn a_pairing_is_the_same_from_both_sides(one: Fingerprint, other: Fingerprint) {
   require one.id.side != other.id.side
 
   claim Pairing.of(one, other) == Pairing.of(other, one)
 }
 
 // The pairing names this case, with one of its two digests.
-spec fn Pairing.is_of(self, case: Version) -> Bool {
+spec fn Pairing.is_of(self, case: Fingerprint) -> Bool {
   saved = if case.id.side is :bag { @bag_digest } else { @claim_digest }
-  @pair.id(case.id.side) == case.id and (saved == case.digest or saved == case.older_digest)
+  @pair.id(case.id.side) == case.id and (saved == case.digest or saved == case.legacy_digest)
 }
 
-// Whether these two were rejected with these details, by this version of the program or an older.
-pub fn is_rejected(rejected: Set<Pairing>, one: Version, other: Version) -> Bool {
+// Whether these two were rejected with these details, under either digest of each.
+pub fn is_rejected(rejected: Set<Pairing>, one: Fingerprint, other: Fingerprint) -> Bool {
   claim result == any saved in rejected { saved.is_of(one) and saved.is_of(other) }
 
   rejected.has(Pairing.of(one, other))
-    or rejected.has(Pairing.of(one.older(), other))
-    or rejected.has(Pairing.of(one, other.older()))
-    or rejected.has(Pairing.of(one.older(), other.older()))
+    or rejected.has(Pairing.of(one.legacy(), other))
+    or rejected.has(Pairing.of(one, other.legacy()))
+    or rejected.has(Pairing.of(one.legacy(), other.legacy()))
 }
 
 pub proof fn only_the_tag_route_and_description_count(was: Details, now: Details) {
   require was.id == now.id, was.tag == now.tag, was.route == now.route
   require was.description == now.description
 
-  claim Version.of(was) == Version.of(now)
+  claim Fingerprint.of(was) == Fingerprint.of(now)
 }
 
 pub fn Pairing.name(self) -> Text {

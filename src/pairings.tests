@@ -18,7 +18,7 @@ test "other names aren't rejections" {
 }
 
 // The number comes from: printf 'KL123456\nLIS OSL\nblack case red strap' | sha256sum
-test "saved digests keep their meaning" { expect Version.of(bag).digest == 0xaf427bad7050b152 }
+test "saved digests keep their meaning" { expect Fingerprint.of(bag).digest == 0xaf427bad7050b152 }
 
 test "retyping the same details, a note or a date isn't a change" {
   retyped = each(
@@ -28,7 +28,7 @@ test "retyping the same details, a note or a date isn't a change" {
     Details { ..bag, note: "shelf 4" },
     Details { ..bag, date: Date.of(2026, 12, 20) },
   )
-  expect Version.of(retyped) == Version.of(bag)
+  expect Fingerprint.of(retyped) == Fingerprint.of(bag)
 }
 
 test "a new tag, route or description is a change" {
@@ -37,5 +37,5 @@ test "a new tag, route or description is a change" {
     Details { ..bag, route: "OSL-LIS" },
     Details { ..bag, description: "red case, black strap" },
   )
-  expect Version.of(changed) != Version.of(bag)
+  expect Fingerprint.of(changed) != Fingerprint.of(bag)
 }

@@ -1,17 +1,25 @@
 // Ranks the possible partners of waiting cases.
 import unicode
 import ./details { Details }
-import ./pairings { Pairing, Version }
+import ./pairings { Pairing, Fingerprint }
 import ./scoring { Clues, Score }
 
 pub type Top = Int where it >= 1
 
-pub type Candidate { pub readonly version: Version, pub readonly clues: Clues, description: Text }
+pub type Candidate {
+  pub readonly fingerprint: Fingerprint,
+  pub readonly clues: Clues,
+  description: Text,
+}
 
 pub fn Candidate.of(case: Details) -> Candidate {
-  claim result.version == Version.of(case)
+  claim result.fingerprint == Fingerprint.of(case)
 
-  Candidate { version: Version.of(case), clues: Clues.of(case), description: case.description }
+  Candidate {
+    fingerprint: Fingerprint.of(case),
+    clues: Clues.of(case),
+    description: case.description,
+  }
 }
 
 // `partner` is a position in the list of candidates.
@@ -24,11 +32,11 @@ fn rank(
   rejected: Set<Pairing>,
   top: Top,
 ) -> List<Suggestion> {
-  require every other in others { other.version.id.side != case.version.id.side }
+  require every other in others { other.fingerprint.id.side != case.fingerprint.id.side }
 
   claim every found in result {
     found.partner < others.size
-      and not pairings.is_rejected(rejected, case.version, others[found.partner].version)
+      and not pairings.is_rejected(rejected, case.fingerprint, others[found.partner].fingerprint)
   }
 
   var best = List<Suggestion>()
@@ -36,7 +44,7 @@ fn rank(
     score = scoring.score(case.clues, other.clues)
     place = best.partition_point(found => found.score.total() >= score.total())
     if score.total() <= 0 or place >= top { continue }
-    if pairings.is_rejected(rejected, case.version, other.version) { continue }
+    if pairings.is_rejected(rejected, case.fingerprint, other.fingerprint) { continue }
     best.insert(place, Suggestion { partner, score })
     best.truncate(top)
   }
@@ -62,8 +70,8 @@ pub fn Search.report(self) -> Text {
     for found in rank(case, @others, @rejected, @top) {
       (other, score) = (@others[found.partner], found.score)
       rows.push([
-        "{case.version.id}",
-        "{other.version.id}",
+        "{case.fingerprint.id}",
+        "{other.fingerprint.id}",
         "{score.total()}",
         "{score.tag}",
         "{score.route}",

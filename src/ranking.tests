@@ -23,7 +23,7 @@ test "a ranking is the start of a full sort of the bags that weren't rejected" (
   for partner, (look, is_rejected) in drawn {
     bag = candidate(:bag, partner + 1, look)
     score = scoring.score(case.clues, bag.clues)
-    if is_rejected { rejected.add(Pairing.of(bag.version, case.version)) }
+    if is_rejected { rejected.add(Pairing.of(bag.fingerprint, case.fingerprint)) }
     if not is_rejected and look is not :unlike { expected.push(Suggestion { partner, score }) }
     bags.push(bag)
   }

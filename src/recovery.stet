@@ -140,7 +140,7 @@ spec fn is_rejected_as_read(rejected: Set<Pairing>, pair: Pair) -> Bool {
     any Desk.read(_, _) returned claimed {
       bag.id == pair.id(:bag)
         and claimed.id == pair.id(:claim)
-        and pairings.is_rejected(rejected, Version.of(bag), Version.of(claimed))
+        and pairings.is_rejected(rejected, Fingerprint.of(bag), Fingerprint.of(claimed))
     }
   }
 }

@@ -56,7 +56,7 @@ pub fn Clues.of(case: Details) -> Clues {
   for at in 1..airports.size { route.add("{airports[at - 1]}-{airports[at]}") }
 
   var words = Set<Text>()
-  for word in details.plain_words(case.description) {
+  for word in details.words(case.description) {
     root = stem(word)
     if not filler_words.has(root) { words.add(usual_word(root)) }
   }
