@@ -221,7 +221,7 @@ pub fn confirm(edit desk: Desk, one: Id, other: Id, is_rejection_ignored: Bool) 
   pair = pair_of(one, other)
 
   // The clerk may be working from a list that's older than someone else's rejection.
-  if not is_rejection_ignored and is_rejected(desk, pair) {
+  if not is_rejection_ignored and is_waiting_and_rejected(desk, pair) {
     fail Refusal { reason: "{pair} were rejected. If that was a mistake, add --anyway" }
   }
 
@@ -229,8 +229,8 @@ pub fn confirm(edit desk: Desk, one: Id, other: Id, is_rejection_ignored: Bool) 
   "{pair} are matched\n"
 }
 
-fn is_rejected(desk: Desk, pair: Pair) -> Bool {
-  is_in(desk, :pair(pair), :waiting) and desk.is_rejected(pair, :waiting, :waiting)
+fn is_waiting_and_rejected(desk: Desk, pair: Pair) -> Bool {
+  is_in(desk, :pair(pair), :waiting) and desk.reads_as_rejected(pair, :waiting, :waiting)
 }
 
 pub fn hand_over(edit desk: Desk, one: Id, other: Id, stage: Stage) -> Text {
@@ -243,7 +243,7 @@ pub fn hand_over(edit desk: Desk, one: Id, other: Id, stage: Stage) -> Text {
 
 pub fn cancel(edit desk: Desk, one: Id, other: Id) -> Text {
   pair = pair_of(one, other)
-  if not is_rejected(desk, pair) { move_to(edit desk, :pair(pair), :cancelling) }
+  if not is_waiting_and_rejected(desk, pair) { move_to(edit desk, :pair(pair), :cancelling) }
   "{pair} are waiting again, and their pairing is rejected\n"
 }
 

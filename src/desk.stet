@@ -235,6 +235,18 @@ pub fn Desk.amend(self, new: Details) {
   @top.save(@find(new.id).path(), new.encode())
 }
 
+// The fingerprints of the bag and the claim as they are now, read from their files in these stages.
+fn Desk.read_pair(
+  self,
+  pair: Pair,
+  bag_stage: Stage,
+  claim_stage: Stage,
+) -> (Fingerprint, Fingerprint) {
+  bag = @read(Cases.pair(pair).link(:bag, bag_stage))
+  claimed = @read(Cases.pair(pair).link(:claim, claim_stage))
+  (Fingerprint.of(bag), Fingerprint.of(claimed))
+}
+
 // The pairing of these two cases as they are now, read from their files in this stage.
 fn Desk.pairing(self, pair: Pair, stage: Stage) -> Pairing {
   claim if succeeds { result.pair == pair }
@@ -249,20 +261,18 @@ fn Desk.pairing(self, pair: Pair, stage: Stage) -> Pairing {
     }
   }
 
-  bag = @read(Cases.pair(pair).link(:bag, stage))
-  claimed = @read(Cases.pair(pair).link(:claim, stage))
-  Pairing.of(Fingerprint.of(bag), Fingerprint.of(claimed))
+  (bag, claimed) = @read_pair(pair, stage, stage)
+  Pairing.of(bag, claimed)
 }
 
 // Whether these two are rejected as they are now, read from their files in these stages.
-pub fn Desk.is_rejected(self, pair: Pair, bag_stage: Stage, claim_stage: Stage) -> Bool {
+pub fn Desk.reads_as_rejected(self, pair: Pair, bag_stage: Stage, claim_stage: Stage) -> Bool {
   claim if succeeds and result {
     is_rejected_as_read(@rejected, pair) and @has_rejection(pair)
   }
 
-  bag = @read(Cases.pair(pair).link(:bag, bag_stage))
-  claimed = @read(Cases.pair(pair).link(:claim, claim_stage))
-  pairings.is_rejected(@rejected, Fingerprint.of(bag), Fingerprint.of(claimed))
+  (bag, claimed) = @read_pair(pair, bag_stage, claim_stage)
+  pairings.is_rejected(@rejected, bag, claimed)
 }
 
 // Whether these two have been rejected, with any details.

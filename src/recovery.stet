@@ -115,7 +115,7 @@ fn Desk.repair(edit self, group: Group, cases: Cases, pattern: Pattern) {
   // A cancellation links its rejection before either case, so no kill leaves these links. To finish
   // it would have the two suggested again.
   if pattern.is_returning() and cases is :pair(pair) {
-    is_rejected = @is_rejected(pair, :waiting, :cancelling) catch Unreadable(file) {
+    is_rejected = @reads_as_rejected(pair, :waiting, :cancelling) catch Unreadable(file) {
       return @keep_for_supervisor(group, "{file}")
     }
 
