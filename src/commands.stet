@@ -269,10 +269,10 @@ pub fn reopen(edit desk: Desk, id: Id, edit notices: List<Text>) -> Text {
   link = desk.find(id)
   match link.folder.stage {
     :waiting => _ = desk.read(link)  // If its file is damaged, it can't be matched.
-    :withdrawn => desk.advance(:single(id), :reopen)
+    :withdrawn => desk.advance(:single(id), :reopen_single)
     :delivered => {
       partner = link.partner_id() else panic("a delivered case has a partner")
-      desk.advance(:pair(pair_of(id, partner)), :retrieve)
+      desk.advance(:pair(pair_of(id, partner)), :reopen_pair)
       notices.push("{partner} was delivered with {id}, and is waiting again too")
     }
     :matched | :dispatched | :cancelling => fail Refusal.at(link)

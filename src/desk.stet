@@ -140,12 +140,6 @@ pub spec fn was_read(link: Link, case: Details) -> Bool {
 // Reads each of these cases that can be read, and holds the others.
 pub fn Desk.read_each(edit self, links: [Link]) -> List<(Link, Details)> {
   claim if succeeds {
-    every case in result {
-      any Desk.read(_, _) returned details { details == case.1 }
-    }
-  }
-
-  claim if succeeds {
     every case in result { links.has(case.0) and was_read(case.0, case.1) }
   }
 
@@ -299,9 +293,10 @@ pub fn Desk.reject(edit self, pair: Pair, stage: Stage) {
   @rejected.add(pairing)
 }
 
-// Links the cases into the move's next stage, and leaves the rest to the code that recovers.
+// Makes a whole move. This takes its steps until recovery would finish it, and leaves the rest to
+// the code that recovers. That means a link for each case, and for `reopen_single` the unlink too.
 pub fn Desk.advance(edit self, cases: Cases, move: Move) {
-  require (cases is :single(_)) == (move is :withdraw | :reopen)
+  require (cases is :pair(_)) == move.is_for_pair
   proved require move is not :release  // That's left to `settle`, which saves the rejection first.
 
   claim before Desk.perform(_, moved, _, _) {
@@ -317,8 +312,8 @@ pub fn Desk.advance(edit self, cases: Cases, move: Move) {
     }
   }
 
-  claim if move is :reopen | :retrieve { Desk.reject never called }
-  claim if succeeds and move is :reopen | :retrieve {
+  claim if move is :reopen_single | :reopen_pair { Desk.reject never called }
+  claim if succeeds and move is :reopen_single | :reopen_pair {
     every id in cases.ids() { @links.has(cases.link(id.side, :waiting)) }
   }
 
@@ -335,7 +330,7 @@ pub fn Desk.advance(edit self, cases: Cases, move: Move) {
       linked = @perform(cases, start, :link(id.side, move.from, move.to))
 
       // Recovery would take a reopened case's two links for a withdrawal's, and close it again.
-      if move is :reopen { @perform(cases, linked, :unlink(id.side, move.from)) } else { linked }
+      if move.is_recognized { linked } else { @perform(cases, linked, :unlink(id.side, move.from)) }
     }
     :pair(_) => {
       start = Pattern { bag: only(move.from), claim: only(move.from) }
@@ -344,11 +339,11 @@ pub fn Desk.advance(edit self, cases: Cases, move: Move) {
     }
   }
 
-  prove if move is :reopen { pattern.is_reopened() } by {
+  prove if move is :reopen_single { pattern.is_reopened() } by {
     patterns.unlinking_withdrawn_leaves_waiting()
   }
 
-  prove if move is :retrieve { pattern.is_reopened() }
+  prove if move is :reopen_pair { pattern.is_reopened() }
   @links.retain(link => not cases.has(link.id))
   @settle(cases, pattern)
 }
@@ -373,8 +368,7 @@ fn Desk.link(self, from: Str, folder: Str, to: Str) {
 fn Desk.perform(self, cases: Cases, pattern: Pattern, step: Step) -> Pattern {
   proved require pattern.allows(step)
   proved require if cases is :pair(pair)
-      and ((step is :link(_, from, :waiting) and from is not :delivered)
-        or pattern.is_returning()) {
+      and (step.returns_cancelled_case() or pattern.is_returning()) {
     @has_rejection(pair)
   }
 

@@ -30,10 +30,7 @@ claim never uses Desk.link except [Desk.perform, Desk.reject]
 // Before the first of a cancelled pair is linked back to waiting, the two are rejected with the
 // details that they have then. `perform` requires a rejection for each later step too.
 claim before Desk.perform(_, cases, pattern, step) inside Desk.advance, Desk.repair {
-  if cases is :pair(pair)
-      and step is :link(_, from, :waiting)
-      and from is not :delivered
-      and not pattern.is_returning() {
+  if cases is :pair(pair) and step.returns_cancelled_case() and not pattern.is_returning() {
     Desk.reject(_, pair, :cancelling) returned _
   }
 }

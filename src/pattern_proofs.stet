@@ -33,7 +33,7 @@ fn is_all_or_nothing(move: Move) -> Bool {
   two_links = one_link.after(:link(:claim, move.from, move.to))
   match move {
     // Both have the same links after their first step, so a reopening that stops there is undone.
-    :withdraw | :reopen => {
+    :withdraw | :reopen_single => {
       recovered(Pattern { bag: one_link.bag }) == Pattern { bag: only(:withdrawn) }
         and recovered(Pattern { claim: one_link.bag }) == Pattern { claim: only(:withdrawn) }
     }
@@ -41,7 +41,7 @@ fn is_all_or_nothing(move: Move) -> Bool {
     :cancel | :recall => {
       recovered(one_link) == both_in(move.from) and recovered(two_links) == both_in(:waiting)
     }
-    :confirm | :dispatch | :collect | :deliver | :retrieve => {
+    :confirm | :dispatch | :collect | :deliver | :reopen_pair => {
       recovered(one_link) == both_in(move.from) and recovered(two_links) == both_in(move.to)
     }
   }

@@ -24,18 +24,23 @@ pub type Stage = waiting | matched | dispatched | delivered | cancelling | withd
 
 pub fn Stage.is_open(self) -> Bool { self is :waiting | :matched | :dispatched }
 
-pub table Move | from: Stage | to: Stage   | title: Str {
-  confirm      | :waiting    | :matched    | "match"
-  dispatch     | :matched    | :dispatched | "handover to the courier"
-  collect      | :matched    | :delivered  | "handover"
-  deliver      | :dispatched | :delivered  | "handover"
-  cancel       | :matched    | :cancelling | "cancellation"
-  recall       | :dispatched | :cancelling | "cancellation"
-  release      | :cancelling | :waiting    | "cancellation"
-  withdraw     | :waiting    | :withdrawn  | "withdrawal"
-  reopen       | :withdrawn  | :waiting    | "reopening"
-  retrieve     | :delivered  | :waiting    | "reopening"
+// A move takes either a pair or a case by itself, so there are two ways to reopen. Recovery can
+// tell a move by its links, except that `reopen_single` has the same ones as `withdraw`.
+pub table Move  | from: Stage | to: Stage   | is_for_pair: Bool | is_recognized: Bool | title: Str {
+  confirm       | :waiting    | :matched    | true              | true                | "match"
+  dispatch      | :matched    | :dispatched | true              | true                | "handover to the courier"
+  collect       | :matched    | :delivered  | true              | true                | "handover"
+  deliver       | :dispatched | :delivered  | true              | true                | "handover"
+  cancel        | :matched    | :cancelling | true              | true                | "cancellation"
+  recall        | :dispatched | :cancelling | true              | true                | "cancellation"
+  release       | :cancelling | :waiting    | true              | true                | "cancellation"
+  reopen_pair   | :delivered  | :waiting    | true              | true                | "reopening"
+  reopen_single | :withdrawn  | :waiting    | false             | false               | "reopening"
+  withdraw      | :waiting    | :withdrawn  | false             | true                | "withdrawal"
 }
+
+// The stages in which a case has links, between this move's link and its unlink.
+fn Move.midway(self) -> Stages { only(@from).plus(@to) }
 
 // The set of stages in which one case has a link.
 pub data Stages { bits: u8 = 0 }
@@ -76,6 +81,13 @@ spec fn Stages.is_reopened(self) -> Bool {
 
 pub type Step = link(side: Side, from: Stage, to: Stage) | unlink(side: Side, stage: Stage)
 
+// For a pair, whether this step is on the way back from a cancellation, which needs a rejection.
+// Any link back to waiting counts, but for a delivered pair's, since reopening doesn't reject a
+// pairing.
+pub spec fn Step.returns_cancelled_case(self) -> Bool {
+  self is :link(_, from, :waiting) and from is not :delivered
+}
+
 pub fn Pattern.after(self, step: Step) -> Pattern {
   match step {
     :link(:bag, _, to) => Pattern { ..self, bag: @bag.plus(to) }
@@ -99,9 +111,8 @@ type Place = nowhere | at(Stage) | moving(Move) | scattered
 fn Stages.place(self) -> Place {
   if @is_empty() { return :nowhere }
   if Stage.all.first_where(stage => self == only(stage)) is some(stage) { return :at(stage) }
-
-  // `withdraw` is listed before `reopen`, so it's the one that's found for their links.
-  move = Move.all.first_where(move => self == only(move.from).plus(move.to)) else return :scattered
+  move = Move.all.first_where(move => move.is_recognized and self == move.midway())
+    else return :scattered
   :moving(move)
 }
 

@@ -49,3 +49,8 @@ test "a claim that's linked before its bag is impossible" {
   pattern = Pattern { bag: stages([:waiting]), claim: stages([:waiting, :matched]) }
   expect read_pattern(pattern) == :impossible
 }
+
+test "each move's links are those of just one that recovery recognizes, so their order is free" {
+  move = each(Move.all)
+  expect Move.all.count(other => other.is_recognized and other.midway() == move.midway()) == 1
+}
