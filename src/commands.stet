@@ -1,4 +1,4 @@
-// What each command does with an open desk. Most return the text to print.
+// What each command does with an open desk. Each puts all that it has to say in `reply`.
 import cli
 import printf
 import time { Date }
@@ -11,6 +11,7 @@ import ./links { Cases, Folder, Id, Link, Pair }
 import ./pairings { Fingerprint }
 import ./patterns { Move, Side, Stage }
 import ./ranking { Candidate, Search, Top }
+import ./replies { Reply }
 
 // Only what's typed is limited. A limit on Tag or Route would make a longer one that's already
 // saved count as damaged. Both are ASCII, so their size is their number of characters.
@@ -34,7 +35,7 @@ pub data NewCase {
 
 pub NewCase is cli.Cli { description as "DESCRIPTION" }
 
-pub fn file(edit desk: Desk, side: Side, new: NewCase) -> Text {
+pub fn file(edit desk: Desk, side: Side, new: NewCase, edit reply: Reply) {
   id = new.id else desk.next_id(side)
   if id.side != side { fail Refusal { reason: "{id} isn't a {side.name}'s id" } }
   details = Details {
@@ -48,7 +49,7 @@ pub fn file(edit desk: Desk, side: Side, new: NewCase) -> Text {
 
   is_repeat = desk.is_in_use(id) and desk.read(desk.find(id)) == details
   if not is_repeat { desk.file(details) }
-  "{id}\n"
+  reply.print("{id}\n")
 }
 
 pub data Changes {
@@ -66,7 +67,7 @@ pub data Changes {
 
 pub Changes is cli.Cli
 
-pub fn amend(desk: Desk, id: Id, changes: Changes) -> Text {
+pub fn amend(desk: Desk, id: Id, changes: Changes, edit reply: Reply) {
   // A new date or note leaves all else alone. Neither is part of a pairing, so rejections stand.
   claim before Desk.amend(_, new) {
     if changes.tag is none and changes.route is none and changes.description is none {
@@ -84,14 +85,14 @@ pub fn amend(desk: Desk, id: Id, changes: Changes) -> Text {
     date: if changes.date is some(typed) { typed.date() } else { was.date },
   })
 
-  "{id} is amended\n"
+  reply.print("{id} is amended\n")
 }
 
 fn date_text(case: Details) -> Text {
   if case.date is some(date) { "{date}" } else { "" }
 }
 
-pub fn list(edit desk: Desk, folder: Folder?) -> Text {
+pub fn list(edit desk: Desk, folder: Folder?, edit reply: Reply) {
   shown = desk.at_rest()
     .filter(link => folder is none or folder == link.folder)
     .sorted_by(link => (Int(link.folder), Int(link.id.side), link.id.number))
@@ -107,10 +108,10 @@ pub fn list(edit desk: Desk, folder: Folder?) -> Text {
     row
   })
 
-  unicode.format_table(rows, [])
+  reply.print(unicode.format_table(rows, []))
 }
 
-pub fn show(desk: Desk, id: Id) -> Text {
+pub fn show(desk: Desk, id: Id, edit reply: Reply) {
   link = desk.find(id)
   details = desk.read(link)
   rows: List<List<Text>> = [
@@ -122,7 +123,7 @@ pub fn show(desk: Desk, id: Id) -> Text {
     ["description", details.description],
     ["note", details.note],
   ]
-  unicode.format_table(rows.filter(row => not row[1].is_empty()), [])
+  reply.print(unicode.format_table(rows.filter(row => not row[1].is_empty()), []))
 }
 
 fn waiting_link(desk: Desk, id: Id) -> Link {
@@ -147,7 +148,7 @@ fn candidates(edit desk: Desk, folder: Folder) -> List<Candidate> {
 }
 
 // Looks for partners for one case, or else for every waiting claim.
-pub fn suggest(edit desk: Desk, only: Id?, top: Top) -> Search {
+fn search_for(edit desk: Desk, only: Id?, top: Top) -> Search {
   claim if succeeds {
     every pairing in (old desk).rejected { result.rejected.has(pairing) }
   }
@@ -165,6 +166,10 @@ pub fn suggest(edit desk: Desk, only: Id?, top: Top) -> Search {
   Search { cases, others, rejected: desk.rejected, top }
 }
 
+pub fn suggest(edit desk: Desk, only: Id?, top: Top, edit reply: Reply) {
+  reply.report = :search(search_for(edit desk, only, top))
+}
+
 // The agenda has every open case on the desk, as it was read from its file, and no other.
 spec fn is_whole_desk(judged: Agenda, desk: Desk) -> Bool {
   identical(judged.rejected, desk.rejected)
@@ -176,7 +181,7 @@ spec fn is_whole_desk(judged: Agenda, desk: Desk) -> Bool {
     and every case in judged.cases { desk.links.has(case.0) and was_read(case.0, case.1) }
 }
 
-pub fn due(edit desk: Desk, day: Date) -> Agenda {
+fn agenda_for(edit desk: Desk, day: Date) -> Agenda {
   claim if succeeds { result.day == day }
   claim if succeeds and desk.problems.is_empty() { is_whole_desk(result, old desk) }
 
@@ -187,11 +192,15 @@ pub fn due(edit desk: Desk, day: Date) -> Agenda {
   Agenda { day, cases, rejected: desk.rejected }
 }
 
+pub fn due(edit desk: Desk, day: Date, edit reply: Reply) {
+  reply.report = :agenda(agenda_for(edit desk, day))
+}
+
 fn pair_of(one: Id, other: Id) -> Pair {
   Pair.of(one, other) else fail Refusal { reason: "{one} and {other} aren't a bag and a claim" }
 }
 
-pub fn reject(edit desk: Desk, one: Id, other: Id) -> Text {
+pub fn reject(edit desk: Desk, one: Id, other: Id, edit reply: Reply) {
   claim if succeeds {
     Pair.of(one, other) is some(named) and Desk.reject(_, named, :waiting) returned _
   }
@@ -199,7 +208,7 @@ pub fn reject(edit desk: Desk, one: Id, other: Id) -> Text {
   pair = pair_of(one, other)
   for id in [one, other] { _ = waiting_link(desk, id) }
   desk.reject(pair, :waiting)
-  "{pair} won't be suggested again unless their details change\n"
+  reply.print("{pair} won't be suggested again unless their details change\n")
 }
 
 fn is_in(desk: Desk, cases: Cases, stage: Stage) -> Bool {
@@ -217,7 +226,7 @@ fn move_to(edit desk: Desk, cases: Cases, stage: Stage) {
   desk.advance(cases, move)
 }
 
-pub fn confirm(edit desk: Desk, one: Id, other: Id, is_rejection_ignored: Bool) -> Text {
+pub fn confirm(edit desk: Desk, one: Id, other: Id, is_rejection_ignored: Bool, edit reply: Reply) {
   pair = pair_of(one, other)
 
   // The clerk may be working from a list that's older than someone else's rejection.
@@ -226,35 +235,38 @@ pub fn confirm(edit desk: Desk, one: Id, other: Id, is_rejection_ignored: Bool) 
   }
 
   move_to(edit desk, :pair(pair), :matched)
-  "{pair} are matched\n"
+  reply.print("{pair} are matched\n")
 }
 
 fn is_waiting_and_rejected(desk: Desk, pair: Pair) -> Bool {
   is_in(desk, :pair(pair), :waiting) and desk.reads_as_rejected(pair, :waiting, :waiting)
 }
 
-pub fn hand_over(edit desk: Desk, one: Id, other: Id, stage: Stage) -> Text {
-  proved require stage is :dispatched | :delivered
-
+pub fn dispatch(edit desk: Desk, one: Id, other: Id, edit reply: Reply) {
   pair = pair_of(one, other)
-  move_to(edit desk, :pair(pair), stage)
-  "{pair} are {stage.name}\n"
+  move_to(edit desk, :pair(pair), :dispatched)
+  reply.print("{pair} are dispatched\n")
 }
 
-pub fn cancel(edit desk: Desk, one: Id, other: Id) -> Text {
+pub fn hand_over(edit desk: Desk, one: Id, other: Id, edit reply: Reply) {
+  pair = pair_of(one, other)
+  move_to(edit desk, :pair(pair), :delivered)
+  reply.print("{pair} are delivered\n")
+}
+
+pub fn cancel(edit desk: Desk, one: Id, other: Id, edit reply: Reply) {
   pair = pair_of(one, other)
   if not is_waiting_and_rejected(desk, pair) { move_to(edit desk, :pair(pair), :cancelling) }
-  "{pair} are waiting again, and their pairing is rejected\n"
+  reply.print("{pair} are waiting again, and their pairing is rejected\n")
 }
 
-pub fn withdraw(edit desk: Desk, id: Id) -> Text {
+pub fn withdraw(edit desk: Desk, id: Id, edit reply: Reply) {
   move_to(edit desk, :single(id), :withdrawn)
-  "{id} is withdrawn\n"
+  reply.print("{id} is withdrawn\n")
 }
 
-// A pair's two cases are always in one stage, so a delivered case takes its partner with it, and
-// `notices` gets a line to say so.
-pub fn reopen(edit desk: Desk, id: Id, edit notices: List<Text>) -> Text {
+// A pair's two cases are always in one stage, so a delivered case takes its partner with it.
+pub fn reopen(edit desk: Desk, id: Id, edit reply: Reply) {
   // It saves nothing and rejects nothing, so each case keeps the file that it had.
   claim never uses files except [files.read, Desk.perform, Desk.reject]
   claim Desk.reject never called
@@ -273,40 +285,41 @@ pub fn reopen(edit desk: Desk, id: Id, edit notices: List<Text>) -> Text {
     :delivered => {
       partner = link.partner_id() else panic("a delivered case has a partner")
       desk.advance(:pair(pair_of(id, partner)), :reopen_pair)
-      notices.push("{partner} was delivered with {id}, and is waiting again too")
+      reply.warn("{partner} was delivered with {id}, and is waiting again too")
     }
     :matched | :dispatched | :cancelling => fail Refusal.at(link)
   }
 
-  "{id} is waiting again\n"
+  reply.print("{id} is waiting again\n")
 }
 
 // The desk stays locked throughout, so no claim is filed between judging a bag and withdrawing it.
-// `done` gets a line for each bag as it goes, since a later run won't name that bag again.
-pub fn sweep(edit desk: Desk, day: Date, edit done: Text) -> Text {
+// The reply gets a line for each bag as it goes, since a later run won't name that bag again.
+pub fn sweep(edit desk: Desk, day: Date, edit reply: Reply) {
   claim never uses files except [files.read, Desk.advance]
   claim before Desk.advance(open, _, _) { open.problems.is_empty() }
   claim before Desk.advance(_, cases, move) {
-    move is :withdraw and any due(_, _) returned judged {
+    move is :withdraw and any agenda_for(_, _) returned judged {
       judged.day == day and is_whole_desk(judged, old desk) and any case in judged.cases {
         cases == :single(case.1.id) and judged.may_go(case.0, case.1)
       }
     }
   }
 
-  judged = due(edit desk, day)
+  judged = agenda_for(edit desk, day)
 
   // A claim that's held, damaged or under a stray name may be an owner's.
   if not desk.problems.is_empty() {
     fail Refusal { reason: "nothing is swept until a supervisor has put the desk in order" }
   }
 
-  for id in judged.disposable() { done.add(withdraw(edit desk, id)) }
-  if done.is_empty() { "nothing to sweep\n" } else { done }
+  bags = judged.disposable()
+  for id in bags { withdraw(edit desk, id, edit reply) }
+  if bags.is_empty() { reply.print("nothing to sweep\n") }
 }
 
 // Opening the desk has already recovered it. This also reads every case, and lists the problems.
-pub fn recover(edit desk: Desk) -> Text {
+pub fn recover(edit desk: Desk, edit reply: Reply) {
   cases = desk.read_each(desk.at_rest())
   var lines = copy desk.repairs
   for problem in desk.problems {
@@ -319,5 +332,9 @@ pub fn recover(edit desk: Desk) -> Text {
   )
 
   // Anyone may have chosen a stray file's name.
-  lines.map(line => printf.replace_control_chars(line.replace("\n", "\\n")) + "\n").join("")
+  for line in lines {
+    reply.print(printf.replace_control_chars(line.replace("\n", "\\n")) + "\n")
+  }
+
+  if not desk.problems.is_empty() { reply.exit = :supervisor }
 }

@@ -3,12 +3,12 @@ import cli
 import io
 import system
 import zone { UnknownZone }
-import ./agenda { Agenda }
 import ./commands { Changes, NewCase }
 import ./dates
 import ./desk { Desk, NotADesk, Refusal, Unreadable }
 import ./links { Folder, Id }
 import ./ranking { Search, Top }
+import ./replies { Exit, Reply }
 
 // These are the only ways to change the desk. Of them, `perform` has to prove that it leaves each
 // case a link, and `stray` only removes the draft of a killed save.
@@ -110,53 +110,28 @@ data OnDay {
   on: dates.Day = :today,  // the day to count ages to, as YYYY-MM-DD or today
 }
 
-table Exit   | code: u8 {
-  done       | 0
-  refused    | 1
-  no_desk    | 2
-  bad_day    | 2
-  disk       | 3
-  supervisor | 4
-}
-
-type Output = text(Text) | search(Search) | agenda(Agenda)
-
-// What a run has to say. It's ranked and printed once the desk is unlocked, so that neither a long
-// search nor a pager holds up the other clerks.
-data Outcome { exit: Exit = :done, output: Output = :text(""), messages: List<Text> = [] }
-
-// A command that fails part way leaves what it has to print in `done`. One that succeeds may leave
-// `notices` for standard error.
-fn carry_out(
-  edit open: Desk,
-  command: Command,
-  edit done: Text,
-  edit notices: List<Text>,
-) -> Output {
-  text = match command {
-    :suggest(id, options) => return :search(commands.suggest(edit open, id, options.top))
-    :due(options) => return :agenda(commands.due(edit open, options.on.date()))
-    :init => ""
-    :found(new) => commands.file(edit open, :bag, new)
-    :claim(new) => commands.file(edit open, :claim, new)
-    :amend(id, changes) => commands.amend(open, id, changes)
-    :list(folder) => commands.list(edit open, folder)
-    :show(id) => commands.show(open, id)
-    :reject(one, other) => commands.reject(edit open, one, other)
-    :confirm(one, other, options) => commands.confirm(edit open, one, other, options.anyway)
-    :cancel(one, other) => commands.cancel(edit open, one, other)
-    :dispatch(one, other) => commands.hand_over(edit open, one, other, :dispatched)
-    :handover(one, other) => commands.hand_over(edit open, one, other, :delivered)
-    :withdraw(id) => commands.withdraw(edit open, id)
-    :reopen(id) => commands.reopen(edit open, id, edit notices)
-    :sweep(options) => commands.sweep(edit open, options.on.date(), edit done)
-    :recover => commands.recover(edit open)
+fn carry_out(edit open: Desk, command: Command, edit reply: Reply) {
+  match command {
+    :init => {}
+    :found(new) => commands.file(edit open, :bag, new, edit reply)
+    :claim(new) => commands.file(edit open, :claim, new, edit reply)
+    :amend(id, changes) => commands.amend(open, id, changes, edit reply)
+    :list(folder) => commands.list(edit open, folder, edit reply)
+    :show(id) => commands.show(open, id, edit reply)
+    :suggest(id, options) => commands.suggest(edit open, id, options.top, edit reply)
+    :reject(one, other) => commands.reject(edit open, one, other, edit reply)
+    :confirm(one, other, options) =>
+      commands.confirm(edit open, one, other, options.anyway, edit reply)
+    :cancel(one, other) => commands.cancel(edit open, one, other, edit reply)
+    :dispatch(one, other) => commands.dispatch(edit open, one, other, edit reply)
+    :handover(one, other) => commands.hand_over(edit open, one, other, edit reply)
+    :withdraw(id) => commands.withdraw(edit open, id, edit reply)
+    :reopen(id) => commands.reopen(edit open, id, edit reply)
+    :due(options) => commands.due(edit open, options.on.date(), edit reply)
+    :sweep(options) => commands.sweep(edit open, options.on.date(), edit reply)
+    :recover => commands.recover(edit open, edit reply)
   }
-
-  :text(text)
 }
-
-fn failure(exit: Exit, message: Str) -> Outcome { Outcome { exit, messages: [message] } }
 
 // The option that gives a day after today, if this command may not have one.
 fn option_in_future(command: Command) -> Str? {
@@ -170,40 +145,40 @@ fn option_in_future(command: Command) -> Str? {
   if (try day).is_after_today() { option } else { none }
 }
 
-fn run(path: Path, command: Command) -> Outcome {
+fn run(path: Path, command: Command) -> Reply {
   if option_in_future(command) is some(option) {
-    return failure(:bad_day, "{option}: can't be a day after today")
+    return Reply.failure(:future_day, "{option}: can't be a day after today")
   }
 
   if command is :init { desk.create(path) }
-  var open = Desk.open(path), done = "", notices = List<Text>()
-  var outcome = Outcome { output: carry_out(edit open, command, edit done, edit notices) } catch e {
-    stopped = match e {
-      Refusal(refusal) => failure(:refused, refusal.reason)
-      Unreadable(file) => failure(:refused, "{file}")
+  var open = Desk.open(path), reply = Reply {}
+
+  // `recover` prints the repairs and the problems in full, as its output.
+  warns = command is not :recover
+  if warns { reply.messages.extend(open.repairs) }
+
+  carry_out(edit open, command, edit reply) catch e {
+    (exit, message): (Exit, Text) = match e {
+      Refusal(refusal) => (:refused, refusal.reason)
+      Unreadable(file) => (:refused, "{file}")
       UnknownZone(unknown) => fail unknown
       io.Error(error) =>
-        failure(:disk, "{error.unquoted()}. It may be done, or part done: run `bags recover`")
+        (:disk, "{error.unquoted()}. It may be done, or part done: run `bags recover`")
     }
 
-    Outcome { ..stopped, output: :text(done) }
+    reply.exit = exit
+    reply.warn(message)
   }
 
-  if command is :recover {
-    if outcome.exit is :done and not open.problems.is_empty() { outcome.exit = :supervisor }
-    return outcome
-  }
-
-  outcome.messages = open.repairs + notices + outcome.messages
-  if not open.problems.is_empty() {
+  if warns and not open.problems.is_empty() {
     count = open.problems.size.with_noun("problem", "problems")
-    outcome.messages.push("`bags recover` lists {count} for a supervisor")
+    reply.warn("`bags recover` lists {count} for a supervisor")
   }
 
-  outcome
+  reply
 }
 
-fn report(exit: Exit, message: Str) -> u8 {
+fn print_message(exit: Exit, message: Str) -> u8 {
   io.report(exit.code, "bags: {system.unquoted_line(message)}")
 }
 
@@ -220,23 +195,19 @@ fn read_options() -> Options {
 
 fn main() -> u8 {
   options = read_options() catch e { return cli.report(e) }
-  outcome = run(options.desk?.path() else "desk", options.command) catch e {
+  reply = run(options.desk?.path() else "desk", options.command) catch e {
     match e {
-      NotADesk(missing) => failure(:no_desk, "{missing.path} is missing. `bags init` makes a desk")
-      UnknownZone(unknown) => failure(:bad_day, "can't tell today's date: {unknown}")
-      io.Error(error) if error.reason is :not_folder => failure(:no_desk, error.unquoted())
-      io.Error(error) => failure(:disk, error.unquoted())
+      NotADesk(missing) =>
+        Reply.failure(:no_desk, "{missing.path} is missing. `bags init` makes a desk")
+      UnknownZone(unknown) => Reply.failure(:unknown_zone, "can't tell today's date: {unknown}")
+      io.Error(error) if error.reason is :not_folder => Reply.failure(:no_desk, error.unquoted())
+      io.Error(error) => Reply.failure(:disk, error.unquoted())
     }
   }
 
-  for message in outcome.messages { _ = report(outcome.exit, message) }
-  output = match outcome.output {
-    :text(text) => text
-    :search(search) => search.report()
-    :agenda(agenda) => agenda.report()
-  }
+  for message in reply.messages { _ = print_message(reply.exit, message) }
+  output = reply.output()
+  io.with_stdout(add => add(output)) catch e { return print_message(:disk, "output was lost: {e}") }
 
-  io.with_stdout(add => add(output)) catch e { return report(:disk, "output was lost: {e}") }
-
-  outcome.exit.code
+  reply.exit.code
 }
