@@ -126,6 +126,11 @@ pub type ParsedTag {
   with_airline: Spelling?,  // for KL123456, ?074123456. Only a known airline's short form has one.
   torn_codes: List<TornCode>,
 }
+  claim if @form is :misread_short | :short { @written.characters.size == short_size }
+  claim if @form is :printed {
+    @written.characters.size == printed_size and @code.size == code_size
+  }
+  claim every torn in @torn_codes { torn.at <= @written.characters.size }
 
 pub fn ParsedTag.of(typed: Str) -> ParsedTag {
   tag = details.tag_characters(typed).into_bytes()
@@ -152,6 +157,8 @@ pub fn ParsedTag.of(typed: Str) -> ParsedTag {
 
 // The first arm that suits the two tags is the rule that scores them.
 pub fn points(one: ParsedTag, other: ParsedTag) -> Int {
+  claim never panics
+
   (first, second) = if Int(one.form) <= Int(other.form) { (one, other) } else { (other, one) }
   match (first.form, second.form) {
     (:missing, _) => 0
@@ -193,10 +200,14 @@ fn both_printed(one: ParsedTag, other: ParsedTag) -> Int {
 
 // A whole printed tag is tried both as its ten digits and with its code.
 fn against_printed(tag: ParsedTag, printed: ParsedTag) -> Int {
+  proved require printed.form is :printed
+
   max(against_uncoded(tag, printed.without_code), along_printed(tag, printed, is_torn: false))
 }
 
 fn short_against_printed(short: ParsedTag, printed: ParsedTag) -> Int {
+  proved require printed.form is :printed
+
   // Against a tag that has no letters, a known airline's code is only scored as its number.
   if short.with_airline is not none and not printed.written.has_letters {
     return against_uncoded(short, printed.without_code)
@@ -219,6 +230,8 @@ fn against_uncoded(tag: ParsedTag, uncoded: Spelling) -> Int {
 
 // Slides a tag along a printed one, whose code never stands in for digits.
 fn along_printed(tag: ParsedTag, printed: ParsedTag, is_torn: Bool) -> Int {
+  proved require printed.form is :printed
+
   characters = tag.written.characters
 
   // As against ten digits, a short form earns nothing for its code.
