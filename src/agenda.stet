@@ -42,7 +42,13 @@ fn likely_owner(bag: Candidate, claims: [Candidate], rejected: Set<Pairing>) -> 
   }
 
   var owner: Id? = none, best = score_to_keep - 1
-  for other in claims {
+  for at, other in claims {
+    // Without this, the proof needs a longer search than the prover will make.
+    invariant if owner is none {
+      best == score_to_keep - 1
+        and every seen in claims[..at] { not may_belong(bag, seen, rejected) }
+    }
+
     total = scoring.score(bag.clues, other.clues).total()
     if total > best and not pairings.is_rejected(rejected, bag.fingerprint, other.fingerprint) {
       owner = other.fingerprint.id
