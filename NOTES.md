@@ -20,7 +20,7 @@ There are no open questions about the spec.
 10. No date, however wrong, lowers the score of a bag whose tag earns 35 or more.
 11. A true scrap never counts against its tag. That goes for a scrap of the ten digits against any of
     the three ways to write the tag, and for a scrap of a printed tag against that printed tag, or
-    against its short form if the scrap shows the whole code. The one exception is a digit that's torn
+    against its short form if the scrap shows the whole code. The exception is a digit that's torn
     from a code, against a printed tag whose code is unreadable: `6123` conflicts with
     `0279 ?? 123456` even if the code was B6, though it earns 25 against `0279 B6 123456`.
 12. Two whole, readable tags of one airline always conflict if their last six digits differ in two or

@@ -204,7 +204,7 @@ The scores have these limits:
   one's code may stand in for digits, so `0074 KL 1234` earns 50 against the wrong tag `0074991234`.
 - A scrap that begins with its code may fit anywhere, so `KL1234` earns 25 against `0074991234`.
 - Each `?` is exactly one character, so `???3456???` conflicts with `0074123456`.
-- A code needs a letter that can be read, so `?6123456` earns only 22 against `B6123456`.
+- A short form's code needs a letter that can be read, so `?6123456` earns only 22 against `B6123456`.
 - Another airline's printed tag, such as `0117 SK 123456`, earns 45 against `KL123456`, though
   `0117123456` conflicts with it.
 
@@ -226,14 +226,14 @@ supervisor if its reopening was cut short.
 
 ## What's proved
 
-The proofs cover the links that a run holds in memory, and the order of its file calls. So for every
-rule below, these parts are only tested:
+`stet prove --thorough` proves the rules below for every input. The proofs cover the links that a run
+holds in memory, and the order of its file calls. So some parts of every rule are only tested:
 
-- What a kill, a power cut or a second clerk really does.
-- That the run's list of cases and rejections matches the folders, and that names and details read
-  back as they were written.
-- That a command line reaches the right code, that a fair command is accepted, and that the output
-  and the exit code are right.
+- The proofs don't say what a kill, a power cut or a second clerk really does.
+- They don't say that the run's list of cases and rejections matches the folders, or that names and
+  details read back as they were written.
+- They don't say that a command line reaches the right code, that a fair command is accepted, or that
+  the output and the exit code are right.
 
 **Moves and recovery**
 
@@ -242,8 +242,8 @@ rule below, these parts are only tested:
 - No move gives a bag two claims, or a claim two bags. Recovery never pairs anything.
 - Recovery's plan undoes a pair's move that stopped after one link, and finishes one that got to two.
   For any links that it doesn't call impossible, the plan leaves each case in one stage, and a pair
-  in the same one. Only tested: that commands make those links, that recovery finds the cases and
-  follows its plan, and which links it calls impossible.
+  in the same one. It's only tested that commands make those links, that recovery finds the cases and
+  follows its plan, and that it calls the right links impossible.
 - No case is moved or recovered until its file has been read and has the right id. Recovery also
   checks first that a case's names are one file, and not copies. The comparison itself is only tested.
 - No command moves or amends a case that's held for a supervisor. Which cases are held is only tested.
@@ -274,7 +274,8 @@ rule below, these parts are only tested:
 
 **Scores and sweeps**
 
-- If a tag earns 35 or more, dates don't change the score. All else about scores is only tested.
+- If a tag earns 35 or more, dates don't change the score, and comparing two tags never panics. All
+  else about scores is only tested.
 - A sweep only withdraws waiting bags that are dated 90 days or more before today, and none once it has
   met a problem for a supervisor.
 - It reads every open claim first, and keeps a bag that scores 35 or more with one, unless that pairing
@@ -299,24 +300,37 @@ a step of a move, link a rejection, or remove what looks like a killed save's dr
 
 ## What's only tested
 
-- Each command that changes a case, under a kill, a power cut and a failing disk at each file
-  operation on a simulated machine. A sweep of two bags is then run again, and has to finish. A
-  case that `reopen` said was waiting has to be matched after a power cut.
-- Each kind of move, under a real SIGKILL at each link, unlink, rename and sync, and then the same
-  for the recovery of each pattern that's left. test/kill.sh skips itself if strace is missing.
-- A power cut after an `init` that was cut short.
-- Clerks who work at the same time, a supervisor who swaps the desk under its lock, and random days
-  at the desk against a model.
-- A claim that's filed at each file operation of a sweep, and `due` and `sweep` against a model.
-- All 4,096 patterns in memory. On the simulated disk, each pattern that a kill can leave is tried
-  with a copy in place of a link and with a damaged file, and a pair's with one link more or less.
-- The scores, with true and wrong scraps against each known airline's tags, all three ways to write a
-  tag, and the plurals of short words. The order of suggestions.
-- One airline's whole tags conflict if two of their last six digits differ. A true scrap of a printed
-  tag never counts against it, nor against its short form if the scrap shows the code.
-- Every Unicode symbol in a description, and each option given twice.
-- A desk that an older version wrote still opens, keeps its rejections and finishes a cancellation.
-- Size. With 15,000 bags and 15,000 claims waiting and 200,000 pairs delivered, a move took 0.4 s.
-  Ranking every claim took 37 s, and so did `due` with every bag over 90 days old, most of it with
-  the desk unlocked. With 15,000 more bags to withdraw, a sweep took 75 s, all of it locked.
-  test/size.py runs a smaller desk, where that sweep takes 2 s.
+`stet test --thorough --scripts` runs all the tests.
+
+- Each command that changes a case meets a kill, a power cut and a failing disk at each file operation,
+  on a simulated machine. A sweep of two bags is then run again, and has to finish. A case that
+  `reopen` said was waiting has to be matched after a power cut.
+- Each kind of move meets a real SIGKILL at each link, unlink, rename and sync, and so does the
+  recovery of each pattern that's left. test/kill.sh skips itself if strace is missing.
+- Work that's done after an `init` was cut short has to survive a power cut.
+- Clerks work at the same time, a supervisor swaps the desk under its lock, and a claim is filed at
+  each file operation of a sweep.
+- Random days at the desk are compared with a model, and so are `due` and `sweep`.
+- All 4,096 patterns are tried in memory. On the simulated disk, each pattern that a kill can leave is
+  tried with a copy in place of a link and with a damaged file, and a pair's with one link more or less.
+- Scores are tried with true and wrong scraps of each known airline's tags, all three ways to write a
+  tag, and the plurals of short words. The order of suggestions is checked too.
+- The two rules on tags that NOTES.md says must always hold are tried on random tags.
+- Every Unicode symbol is tried in a description, and each option is given twice.
+- A desk that an older version wrote has to open, keep its rejections and finish a cancellation.
+
+## How long it takes
+
+These times are from a machine with four cores. The large desk had 15,000 bags and 15,000 claims
+waiting, and 200,000 pairs delivered. The small one had 2,000 of each waiting, and 20,000 pairs.
+
+| Job | Large desk | Small desk |
+|-|-|-|
+| Filing, showing or moving a case | 0.3 s | 0.03 s |
+| `list` or `recover` | 3 s | 0.4 s |
+| `suggest`, for every claim | 27 s | 0.7 s |
+| `due`, with every bag over 90 days old | 26 s | 0.7 s |
+| `sweep`, with as many bags again to withdraw | 72 s | 1.6 s |
+
+`suggest` and `due` do most of their work with the desk unlocked, but other clerks wait for all of a
+sweep. test/size.py times the small desk, or the large one if it's given `15000 200000`.
